@@ -1,0 +1,95 @@
+// The switches, the trunk links between them, and each switch's routes. None of it changes once the
+// script has begun.
+import idmap { Id, IdMap, ManyToMany, NamedIdMap }
+
+pub type Capacity = Int where it >= 0
+
+// Calls in both directions share a link's circuits.
+pub data Link { ends: (Id<Switch>, Id<Switch>), capacity: Capacity }
+
+// One of a switch's choices for a destination: the neighbor to try, and the link to it.
+pub data Route { next: Id<Switch>, link: Id<Link> }
+
+// The routes are keyed by destination, with the first choice first.
+pub type Switch { routes: Map<Id<Switch>, List<Route>> = Map() }
+
+pub type Mesh {
+  pub readonly switches: NamedIdMap<Text, Switch> = NamedIdMap.new(),
+  pub readonly links: IdMap<Link> = IdMap.new(),
+  neighbors: ManyToMany<Switch, Switch, Id<Link>> = ManyToMany.new(),
+}
+
+// Each case holds the names of the switches that it's about.
+pub type MeshError =
+  | unknown_switch(Text)
+  | repeated_switch(Text)
+  | link_to_itself(Text)
+  | repeated_link(Text, Text)
+  | no_link(Text, Text)
+  | route_to_itself(Text)
+  | repeated_routes(Text, Text)
+  | repeated_choice(Text)
+
+pub fn MeshError.message(self) -> Text {
+  match self {
+    :unknown_switch(name) => "no switch named {name} is listed above this line"
+    :repeated_switch(name) => "switch {name} is already listed"
+    :link_to_itself(name) => "a link can't join {name} to itself"
+    :repeated_link(a, b) => "{a} and {b} already have a link"
+    :no_link(a, b) => "no link between {a} and {b} is listed above this line"
+    :route_to_itself(name) => "{name} needs no route to itself"
+    :repeated_routes(at, destination) => "the routes from {at} to {destination} are already listed"
+    :repeated_choice(name) => "{name} is listed twice among these routes"
+  }
+}
+
+pub fn Mesh.new() -> Mesh { Mesh {} }
+
+pub fn Mesh.find_switch(self, name: Str) -> Id<Switch> {
+  @switches.find(name) else fail MeshError.unknown_switch(name)
+}
+
+pub fn Mesh.add_switch(edit self, name: Str) {
+  _ = @switches.add(name, Switch {}) else fail MeshError.repeated_switch(name)
+}
+
+pub fn Mesh.add_link(edit self, first: Str, second: Str, capacity: Capacity) {
+  a = @find_switch(first)
+  b = @find_switch(second)
+  if a == b { fail MeshError.link_to_itself(first) }
+  if @neighbors.has(a, b) { fail MeshError.repeated_link(first, second) }
+
+  link = @links.add(Link { ends: (a, b), capacity })
+  _ = @neighbors.add(a, b, link)
+  _ = @neighbors.add(b, a, link)
+}
+
+// Lists the neighbors that the switch `from` tries, in order, for a call to the switch `to`.
+pub fn Mesh.add_routes(edit self, from: Str, to: Str, choices: [Str]) {
+  at = @find_switch(from)
+  destination = @find_switch(to)
+  if at == destination { fail MeshError.route_to_itself(from) }
+  if @switches.at(at).routes.has(destination) { fail MeshError.repeated_routes(from, to) }
+
+  var routes = List<Route>()
+  for choice in choices {
+    next = @find_switch(choice)
+    link = @neighbors.get(at, next) else fail MeshError.no_link(from, choice)
+    if routes.any(route => route.next == next) { fail MeshError.repeated_choice(choice) }
+    routes.push(Route { next, link })
+  }
+
+  @switches.at(at).routes[destination] = routes
+}
+
+// A switch whose routes to the destination were never listed has none.
+pub fn Mesh.routes(self, at: Id<Switch>, destination: Id<Switch>) -> [Route] {
+  @switches.at(at).routes.get(destination) else []
+}
+
+pub fn Mesh.switch_name(self, switch: Id<Switch>) -> Str { @switches.name_of(switch) }
+
+pub fn Mesh.link_name(self, link: Id<Link>) -> Text {
+  (a, b) = @links.at(link).ends
+  "{@switch_name(a)}-{@switch_name(b)}"
+}
