@@ -1,0 +1,94 @@
+// Which circuits are seized, and by which call.
+import idmap { Id, IdMap }
+import ./mesh { Link, Switch }
+
+// A link, as something crosses it in one direction.
+pub data Hop { from: Id<Switch>, to: Id<Switch>, link: Id<Link> }
+
+pub fn Hop.reversed(self) -> Hop { Hop { from: @to, to: @from, link: @link } }
+
+// What one call holds: a circuit for each hop, in order from its originating switch.
+pub data Holding { path: List<Hop> = [] }
+
+pub type Trunks {
+  pub readonly links: IdMap<Link>,
+  pub readonly holdings: IdMap<Holding> = IdMap.new(),
+  counts: Map<Id<Link>, Int> = Map(),  // A link that has never been seized isn't here.
+}
+  // No link has more circuits seized than its capacity.
+  claim every link: Id<Link> { seized_in(@counts, link) <= capacity_in(@links, link) }
+  // The seized circuits are exactly those that calls hold.
+  claim every link: Id<Link> {
+    seized_in(@counts, link) == @holdings.values.sum(holding => uses(holding.path, link))
+  }
+
+// How many circuits of the link a path takes.
+pub spec fn uses(path: [Hop], link: Id<Link>) -> Int { path.count(hop => hop.link == link) }
+
+spec fn seized_in(counts: Map<Id<Link>, Int>, link: Id<Link>) -> Int { counts.get(link) else 0 }
+
+spec fn capacity_in(links: IdMap<Link>, link: Id<Link>) -> Int {
+  if links.has(link) { links.at(link).capacity } else { 0 }
+}
+
+pub fn Trunks.new(take links: IdMap<Link>) -> Trunks { Trunks { links } }
+
+pub fn Trunks.seized(self, link: Id<Link>) -> Int {
+  claim if @links.has(link) { 0 <= result <= @links.at(link).capacity }
+
+  // Once every call is released, all links are idle.
+  claim if @holdings.size() == 0 { result == 0 }
+
+  @counts.get(link) else 0
+}
+
+pub fn Trunks.path(self, holding: Id<Holding>) -> [Hop] { @holdings.at(holding).path }
+
+// Begins a call that holds nothing yet.
+pub fn Trunks.open(edit self) -> Id<Holding> { @holdings.add(Holding {}) }
+
+// Extends the call's path by a circuit. Returns false, and changes nothing, if the link is full.
+pub fn Trunks.seize(edit self, holding: Id<Holding>, hop: Hop) -> Bool {
+  require @holdings.has(holding)
+  claim result == ((old self).seized(hop.link) < @links.at(hop.link).capacity)
+  claim @path(holding) == (old self).path(holding) + if result { [hop] } else { [] }
+
+  seized = @seized(hop.link)
+  if seized == @links.at(hop.link).capacity { return false }
+  @counts[hop.link] = seized + 1
+  @holdings.at(holding).path.push(hop)
+  true
+}
+
+// Frees the circuit that the call seized last, and returns its hop, or none if it holds nothing.
+pub fn Trunks.free_last(edit self, holding: Id<Holding>) -> Hop? {
+  claim result == (old self).path(holding).last()
+  claim @path(holding) + (if result is some(hop) { [hop] } else { [] }) == (old self).path(holding)
+
+  hop = try @holdings.at(holding).path.pop()
+  @counts[hop.link] -= 1
+  hop
+}
+
+// Ends the call, frees its circuits, and returns the path that it had.
+pub fn Trunks.release(edit self, holding: Id<Holding>) -> List<Hop> {
+  claim result == (old self).path(holding)
+
+  // It frees exactly the circuits that the call held.
+  claim every link: Id<Link> {
+    @seized(link) == (old self).seized(link) - uses(result, link)
+  }
+
+  claim not @holdings.has(holding)
+
+  released = @holdings.remove(holding) else panic("a call is released once")
+  for at, hop in released.path {
+    invariant every link: Id<Link> {
+      seized_in(@counts, link) == seized_in(old @counts, link) - uses(released.path[..at], link)
+    }
+
+    @counts[hop.link] -= 1
+  }
+
+  released.path
+}
