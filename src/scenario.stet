@@ -1,0 +1,97 @@
+// Reads the teacher's file: a mesh, and then a script of calls and releases.
+import idmap { Id, IdMap }
+import ./mesh { Capacity, Mesh, MeshError, Switch }
+
+pub data Call { name: Text, origin: Id<Switch>, destination: Id<Switch> }
+pub type Action = attempt(Id<Call>) | release(Id<Call>)
+
+// Each call is attempted once, and released at most once after that.
+pub type Scenario {
+  pub readonly mesh: Mesh = Mesh.new(),
+  pub readonly calls: IdMap<Call> = IdMap.new(),
+  pub readonly script: List<Action> = [],
+  unreleased: Map<Text, Id<Call>> = Map(),
+}
+
+pub data InvalidLine { number: Int, message: Text }
+data Mistake { message: Text }
+
+table Keyword | form: Str                                | describes_mesh: Bool {
+  switch      | "switch NAME..."                         | true
+  link        | "link SWITCH SWITCH CIRCUITS"            | true
+  route       | "route SWITCH to SWITCH via NEIGHBOR..." | true
+  call        | "call NAME from SWITCH to SWITCH"        | false
+  release     | "release NAME"                           | false
+}
+
+pub fn parse(text: Str) -> Scenario {
+  var scenario = Scenario {}
+  for index, line in text.trim_prefix("\u{feff}").lines() {
+    (content, _comment) = line.cut('#')
+    scenario.add_line(content.words().list()) catch e {
+      message = match e {
+        Mistake(mistake) => mistake.message
+        MeshError(problem) => problem.message()
+      }
+
+      fail InvalidLine { number: index + 1, message }
+    }
+  }
+
+  scenario
+}
+
+fn Scenario.add_line(edit self, words: [Str]) {
+  first = words.first() else return
+
+  // Names are drawn on a terminal, which would act on a control character.
+  if words.any(word => word.chars.any(c => c.is_unsafe_to_print())) {
+    fail Mistake { message: "this line has a control character" }
+  }
+
+  keyword = Keyword.from_name(first) else fail Mistake {
+    message: "expected switch, link, route, call or release, but found {first}",
+  }
+
+  // Otherwise a link would seem to appear partway through the script, but be there all along.
+  if keyword.describes_mesh and not @script.is_empty() {
+    fail Mistake { message: "switches, links and routes go before the first call" }
+  }
+
+  match (keyword, words[1..]) {
+    (:switch, [_, ..]) => for name in words[1..] { @mesh.add_switch(name) }
+    (:link, [a, b, circuits]) => @mesh.add_link(a, b, parse_capacity(circuits))
+    (:route, [from, "to", to, "via", _, ..]) => @mesh.add_routes(from, to, words[5..])
+    (:call, [name, "from", from, "to", to]) => @add_call(name, from, to)
+    (:release, [name]) => @add_release(name)
+    else => fail Mistake { message: "expected {keyword.form}" }
+  }
+}
+
+fn parse_capacity(word: Str) -> Capacity {
+  if word.to_int() is some(number) and Capacity.of(number) is some(capacity) { return capacity }
+  fail Mistake { message: "expected from 0 to {Int.max_value()} circuits, but found {word}" }
+}
+
+fn Scenario.add_call(edit self, name: Str, from: Str, to: Str) {
+  origin = @mesh.find_switch(from)
+  destination = @mesh.find_switch(to)
+  if origin == destination {
+    fail Mistake { message: "a call can't go from {from} to itself" }
+  }
+
+  if @unreleased.has(name) {
+    fail Mistake { message: "call {name} has to be released before its name is used again" }
+  }
+
+  call = @calls.add(Call { name, origin, destination })
+  @unreleased[name] = call
+  @script.push(:attempt(call))
+}
+
+fn Scenario.add_release(edit self, name: Str) {
+  call = @unreleased.swap_remove(name)
+    else fail Mistake { message: "call {name} hasn't been attempted, or is already released" }
+
+  @script.push(:release(call))
+}

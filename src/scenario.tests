@@ -1,0 +1,77 @@
+const pair = "switch A B\nlink A B 2\n"
+
+fn Scenario.describe_script(self) -> List<Text> {
+  @script.map(action => match action {
+    :attempt(id) => {
+      call = @calls.at(id)
+      "{call.name} {@mesh.switch_name(call.origin)}>{@mesh.switch_name(call.destination)}"
+    }
+    :release(id) => "end of call {@calls.position_of(id)}"
+  })
+}
+
+// Returns what's wrong with the last of these lines, when they follow `pair`.
+fn mistake_in(lines: Str) -> Text {
+  _ = parse(pair + lines) catch e {
+    expect e.number == 2 + lines.lines().size
+    return e.message
+  }
+
+  "nothing"
+}
+
+test "a file has a mesh and a script, with comments and blank lines" {
+  scenario = parse(
+    "\u{feff}# A mesh\r\nswitch A\tB\r\n\r\n  switch C # more\nlink A B 2\nlink B C 0\n"
+      + "route A to C via B\ncall x from A to C\nrelease x"
+  )
+
+  expect scenario.mesh.switches.by_id.size() == 3
+  expect scenario.mesh.links.values.map(link => Int(link.capacity)) == [2, 0]
+  routes = scenario.mesh.routes(scenario.mesh.find_switch("A"), scenario.mesh.find_switch("C"))
+  expect routes.map(route => route.next) == [scenario.mesh.find_switch("B")]
+  expect scenario.describe_script() == ["x A>C", "end of call 0"]
+}
+
+test "a name that's used again after its release means the new call" {
+  scenario = parse(pair + "call x from A to B\nrelease x\ncall x from B to A\nrelease x")
+  expect scenario.describe_script() == ["x A>B", "end of call 0", "x B>A", "end of call 1"]
+}
+
+test "a line of the wrong shape is shown the right one" {
+  expect mistake_in("trunk A B") == "expected switch, link, route, call or release, but found trunk"
+  expect mistake_in("switch") == "expected switch NAME..."
+  expect mistake_in("link A B") == "expected link SWITCH SWITCH CIRCUITS"
+  expect mistake_in("route A to B via") == "expected route SWITCH to SWITCH via NEIGHBOR..."
+  expect mistake_in("call x A B") == "expected call NAME from SWITCH to SWITCH"
+  expect mistake_in("release x y") == "expected release NAME"
+  expect mistake_in("switch \u{1b}[2J") == "this line has a control character"
+}
+
+test "a capacity is a whole number that isn't negative" {
+  word = each("-1", "1.5", "many", "9223372036854775808")
+  expect mistake_in("switch C\nlink A C {word}")
+    == "expected from 0 to 9223372036854775807 circuits, but found {word}"
+}
+
+test "the mesh's own mistakes get a line number" {
+  expect mistake_in("switch A") == "switch A is already listed"
+  expect mistake_in("link A A 1") == "a link can't join A to itself"
+  expect mistake_in("link B A 1") == "B and A already have a link"
+  expect mistake_in("route A to A via B") == "A needs no route to itself"
+  expect mistake_in("route A to B via A") == "no link between A and A is listed above this line"
+  expect mistake_in("route A to B via B B") == "B is listed twice among these routes"
+  expect mistake_in("route A to B via B\nroute A to B via B")
+    == "the routes from A to B are already listed"
+}
+
+test "a script's calls and releases have to pair up" {
+  call = "call x from A to B\n"
+  expect mistake_in("call x from A to Z") == "no switch named Z is listed above this line"
+  expect mistake_in("call x from A to A") == "a call can't go from A to itself"
+  expect mistake_in(call + call) == "call x has to be released before its name is used again"
+  expect mistake_in("release x") == "call x hasn't been attempted, or is already released"
+  expect mistake_in(call + "release x\nrelease x")
+    == "call x hasn't been attempted, or is already released"
+  expect mistake_in(call + "switch C") == "switches, links and routes go before the first call"
+}
