@@ -1,0 +1,28 @@
+// Plays a script on one link with one circuit. Returns each outcome, and the circuits then seized.
+fn outcomes(script: [Str]) -> List<Text> {
+  mesh = "switch A B\nlink A B 1\nroute A to B via B\nroute B to A via A\n"
+  parsed = scenario.parse(mesh + script.join("\n"))
+  var simulation = Simulation.new(parsed), lines = List<Text>()
+  for action in parsed.script {
+    outcome = match simulation.play(parsed, action).outcome {
+      :connected(_) => "connected"
+      :refused => "refused"
+      :released => "released"
+      :nothing_to_release => "nothing"
+    }
+
+    lines.push("{outcome} {simulation.trunks.seized(parsed.mesh.links.id_at(0))}")
+  }
+
+  lines
+}
+
+test "a released circuit can carry the next call" {
+  expect outcomes(["call x from A to B", "release x", "call x from B to A", "release x"])
+    == ["connected 1", "released 0", "connected 1", "released 0"]
+}
+
+test "releasing a refused call doesn't free another call's circuit" {
+  expect outcomes(["call x from A to B", "call y from B to A", "release y", "release x"])
+    == ["connected 1", "refused 1", "nothing 1", "released 0"]
+}
