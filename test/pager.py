@@ -1,0 +1,41 @@
+#!/usr/bin/env python3
+"""Runs the built program on a terminal, with stand-ins for the user's pager."""
+import os
+import pty
+import subprocess
+from pathlib import Path
+
+PROGRAM = os.environ["PROGRAM"]
+
+
+def run_on_terminal(pager):
+    """Returns the exit code, and what was printed on standard error."""
+    controller, terminal = pty.openpty()
+    done = subprocess.run(
+        [PROGRAM, "in"],
+        stdin=terminal,
+        stdout=terminal,
+        stderr=subprocess.PIPE,
+        env={**os.environ, "PAGER": pager, "TERM": "xterm"},
+        text=True,
+        timeout=60,
+    )
+    os.close(terminal)
+    os.close(controller)
+    return done.returncode, done.stderr
+
+
+# This diagram is far larger than a pipe's buffer, so it's still being written when a pager quits.
+mesh = "switch A B\nlink A B 1\nroute A to B via B\n"
+Path("in").write_text(mesh + "call x from A to B\nrelease x\n" * 10_000)
+piped = subprocess.run([PROGRAM, "in"], capture_output=True, text=True, check=True).stdout
+assert piped.count("Connected: A > B\n") == 10_000
+
+assert run_on_terminal("cat > paged") == (0, "")
+assert Path("paged").read_text() == piped, "the pager gets the whole diagram"
+
+assert run_on_terminal("head -n 1 > paged") == (0, ""), "quitting early isn't a failure"
+assert Path("paged").read_text() == "Time runs down the page.\n"
+
+code, message = run_on_terminal("cat > paged; exit 9")
+assert code == 3 and "couldn't show the diagram" in message, (code, message)
