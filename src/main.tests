@@ -22,11 +22,30 @@ test "without a terminal, the diagram goes to standard output" with scenarios {
     CONNECT    |<=====|
     Connected: A > B
 
+    Link usage
+    Link  Capacity  Offered  Full  Cranked back  Carried  Peak  Busy at end
+    A-B          1        1     0             0        1     1            1
+
+    1 call: 1 connected, 0 refused.
+    Still up: x
 
     """
 
   with_file(one_call, () => {
     expect run_command("in") == CommandResult { stdout: expected }
+  })
+}
+
+test "the last line names the calls that are still up, in the script's order" with scenarios {
+  script = "call x from A to B\ncall y from A to B\ncall z from A to B\nrelease x\n"
+  with_file("switch A B\nlink A B 3\nroute A to B via B\n" + script, () => {
+    expect run_command("in").stdout.ends_with("\nStill up: y, z\n")
+  })
+}
+
+test "links are idle once every call is released, or if there were none" with scenarios {
+  with_file(each(one_call + "release x", "switch A", ""), () => {
+    expect run_command("in").stdout.ends_with("\nNo call is still up, and all links are idle.\n")
   })
 }
 

@@ -2,15 +2,30 @@
 import ./ladder { Ladder }
 import ./scenario { Scenario }
 import ./simulation { Simulation }
+import ./usage { Usage }
 
 // Plays the script as it prints, so that a long diagram is never held in memory.
 pub fn print_lines<E>(scenario: Scenario, print: fn(Str) fails E) {
   diagram = Ladder.new(scenario.mesh)
-  var simulation = Simulation.new(scenario)
+  var simulation = Simulation.new(scenario), usage = Usage.new(scenario)
   print(ladder.key)
   for action in scenario.script {
     episode = simulation.play(scenario, action)
     diagram.draw(scenario.calls.at(episode.call), episode, print)
     print("")
+    usage.add(episode)
   }
+
+  print("Link usage")
+  print(usage.table(scenario, simulation))
+  print(usage.totals())
+  print(calls_left_up(scenario, simulation))
+}
+
+fn calls_left_up(scenario: Scenario, simulation: Simulation) -> Text {
+  if simulation.calls_up.is_empty() { return "No call is still up, and all links are idle." }
+  names = simulation.calls_up.keys()
+    .sorted_by(call => scenario.calls.position_of(call))
+    .map(call => scenario.calls.at(call).name)
+  "Still up: {names.join(", ")}"
 }
