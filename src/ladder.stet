@@ -4,8 +4,8 @@ import idmap { Id }
 import unicode
 import ./mesh { Link, Mesh, Switch }
 import ./scenario { Call }
-import ./signaling { Event }
 import ./simulation { Episode }
+import ./trace { Event }
 import ./trunks { Hop }
 
 const label_width = 11

@@ -1,22 +1,20 @@
 // Routes a call's setup from switch to switch, with crankback, and releases it.
 import idmap { Id }
 import ./mesh { Link, Mesh, Switch }
-import ./trunks { Holding, Hop, Trunks }
-
-// A message's hop is in the direction that the message goes. `seized` is how many of the link's
-// circuits are seized once it has arrived.
-pub type Event =
-  | setup(Hop, seized: Int)
-  | crankback(Hop, seized: Int)
-  | connect(Hop)
-  | release(Hop, seized: Int)
-  | link_full(Hop)
-  | skipped_refused_link(Hop)
-  | skipped_loop(Hop)
-  | out_of_routes(Id<Switch>)
+import ./trace { Event, Trace, end_of, path_after, was_refused }
+import ./trunks { Holding, Hop, Trunks, uses }
 
 // `holding` is none if the call was refused.
-pub data Attempt { events: List<Event>, holding: Id<Holding>? }
+pub data Attempt { trace: Trace, holding: Id<Holding>? }
+
+// Each hop starts where the last one ended, and goes to a switch that isn't yet in the path.
+pub spec fn is_simple_path(origin: Id<Switch>, path: [Hop]) -> Bool {
+  every i, hop in path {
+    hop.from == (if i == 0 { origin } else { path[i - 1].to })
+      and hop.to != origin
+      and every j in 0..i { path[j].to != hop.to }
+  }
+}
 
 pub fn set_up(
   mesh: Mesh,
@@ -24,54 +22,98 @@ pub fn set_up(
   origin: Id<Switch>,
   destination: Id<Switch>,
 ) -> Attempt {
+  claim result.trace.origin == origin
+
+  // A connected call holds the path that its trace shows, which leads to its destination.
+  claim if result.holding is some(held) {
+    trunks.holdings.has(held)
+      and trunks.path(held) == path_after(result.trace.events)
+      and is_simple_path(origin, trunks.path(held))
+      and end_of(origin, trunks.path(held)) == destination
+  }
+
+  // A call is refused only when every route of its originating switch has refused it.
+  claim if result.holding is none {
+    path_after(result.trace.events).is_empty() and every route in mesh.routes(origin, destination) {
+      route.next == origin or was_refused(result.trace.events, route.link)
+    }
+  }
+
+  // The call keeps a circuit for each hop of its path, and no other circuit changes.
+  claim every link: Id<Link> {
+    trunks.seized(link) == (old trunks).seized(link) + uses(path_after(result.trace.events), link)
+  }
+
+  claim trunks.holdings.size() == (old trunks).holdings.size() + Int(result.holding is not none)
+
   holding = trunks.open()
-  var events = List<Event>(), refused = Set<Id<Link>>(), at = origin
+  var trace = Trace.new(origin), at = origin
 
   // How many of its routes each switch has been through since the setup last came forward to it.
   var tried = Map<Id<Switch>, Size>()
   while at != destination {
+    invariant trace.origin == origin
+    invariant trunks.holdings.has(holding) and trunks.path(holding) == path_after(trace.events)
+    invariant is_simple_path(origin, trunks.path(holding))
+    invariant at == end_of(origin, trunks.path(holding))
+    invariant every link: Id<Link> {
+      trunks.seized(link) == (old trunks).seized(link) + uses(trunks.path(holding), link)
+    }
+
+    invariant trunks.holdings.size() == (old trunks).holdings.size() + 1
+    invariant every i, route in mesh.routes(origin, destination) {
+      if i < (tried.get(origin) else 0) {
+        route.next == origin
+          or trace.refused.has(route.link)
+          or (trunks.path(holding).first() is some(first) and first.link == route.link)
+      }
+    }
+
     choice = tried.get(at) else 0
     if mesh.routes(at, destination).get(choice) is some(route) {
       tried[at] = choice + 1
       hop = Hop { from: at, to: route.next, link: route.link }
-      if refused.has(hop.link) {
-        events.push(:skipped_refused_link(hop))
+      if trace.refused.has(hop.link) {
+        trace.record(:skipped_refused_link(hop))
         continue
       }
 
       if hop.to == origin or trunks.path(holding).any(earlier => earlier.to == hop.to) {
-        events.push(:skipped_loop(hop))
+        trace.record(:skipped_loop(hop))
         continue
       }
 
       if trunks.seize(holding, hop) {
-        events.push(:setup(hop, trunks.seized(hop.link)))
+        trace.record(:setup(hop, trunks.seized(hop.link)))
         at = hop.to
         tried[at] = 0
         continue
       }
 
-      refused.add(hop.link)
-      events.push(:link_full(hop))
+      trace.record(:link_full(hop))
 
       // The originating switch has nowhere to crank back to, so it tries its next choice.
       if at == origin { continue }
     } else {
-      events.push(:out_of_routes(at))
+      trace.record(:out_of_routes(at))
     }
 
     last = trunks.free_last(holding) else {
       _ = trunks.release(holding)
-      return Attempt { events, holding: none }
+      return Attempt { trace, holding: none }
     }
 
-    refused.add(last.link)
-    events.push(:crankback(last.reversed(), trunks.seized(last.link)))
+    trace.record(:crankback(last.reversed(), trunks.seized(last.link)))
     at = last.from
   }
 
-  for hop in reverse trunks.path(holding) { events.push(:connect(hop.reversed())) }
-  Attempt { events, holding }
+  for hop in reverse trunks.path(holding) {
+    invariant trace.origin == origin and path_after(trace.events) == trunks.path(holding)
+
+    trace.record(:connect(hop.reversed()))
+  }
+
+  Attempt { trace, holding }
 }
 
 // The release goes from the originating switch to the destination.

@@ -29,7 +29,7 @@ fn first_call(links: [Str], routes: [Str]) -> Text {
   mesh = mesh_of(links, routes)
   var trunks = Trunks.new(mesh.links)
   attempt = set_up(mesh, edit trunks, mesh.find_switch("A"), mesh.find_switch("D"))
-  describe(mesh, attempt.events)
+  describe(mesh, attempt.trace.events)
 }
 
 test "a call seizes its path until it's released, and a refused one holds nothing" {
@@ -38,10 +38,10 @@ test "a call seizes its path until it's released, and a refused one holds nothin
   var trunks = Trunks.new(mesh.links)
 
   first = set_up(mesh, edit trunks, a, d)
-  expect describe(mesh, first.events) == "setup AB, setup BD, connect DB, connect BA"
+  expect describe(mesh, first.trace.events) == "setup AB, setup BD, connect DB, connect BA"
 
   second = set_up(mesh, edit trunks, a, d)
-  expect describe(mesh, second.events) == "setup AB, full BD, crankback BA, stuck A"
+  expect describe(mesh, second.trace.events) == "setup AB, full BD, crankback BA, stuck A"
   expect second.holding is none
   expect mesh.links.ids().map(link => trunks.seized(link)) == [1, 1]
 

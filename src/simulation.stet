@@ -1,7 +1,8 @@
 // Plays a scenario's script, one action at a time.
 import idmap { Id }
 import ./scenario { Action, Call, Scenario }
-import ./signaling { Event }
+import ./signaling
+import ./trace { Event }
 import ./trunks { Holding, Hop, Trunks }
 
 // A script can't know which calls will be refused, so releasing one of those isn't a mistake.
@@ -31,9 +32,10 @@ fn Simulation.attempt(edit self, scenario: Scenario, call: Id<Call>) -> Episode 
 
   Call { origin, destination, .. } = scenario.calls.at(call)
   attempt = signaling.set_up(scenario.mesh, edit @trunks, origin, destination)
-  holding = attempt.holding else return Episode { call, events: attempt.events, outcome: :refused }
+  holding = attempt.holding
+    else return Episode { call, events: attempt.trace.events, outcome: :refused }
   @calls_up[call] = holding
-  Episode { call, events: attempt.events, outcome: :connected(@trunks.path(holding)) }
+  Episode { call, events: attempt.trace.events, outcome: :connected(@trunks.path(holding)) }
 }
 
 fn Simulation.release(edit self, call: Id<Call>) -> Episode {

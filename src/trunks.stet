@@ -31,6 +31,15 @@ spec fn capacity_in(links: IdMap<Link>, link: Id<Link>) -> Int {
   if links.has(link) { links.at(link).capacity } else { 0 }
 }
 
+// Every call that was up, apart from `changed`, still holds what it held.
+pub spec fn keeps_other_calls(before: Trunks, after: Trunks, changed: Id<Holding>) -> Bool {
+  every other: Id<Holding> {
+    if other != changed and before.holdings.has(other) {
+      after.holdings.has(other) and after.path(other) == before.path(other)
+    }
+  }
+}
+
 pub fn Trunks.new(take links: IdMap<Link>) -> Trunks { Trunks { links } }
 
 pub fn Trunks.seized(self, link: Id<Link>) -> Int {
@@ -79,7 +88,8 @@ pub fn Trunks.release(edit self, holding: Id<Holding>) -> List<Hop> {
     @seized(link) == (old self).seized(link) - uses(result, link)
   }
 
-  claim not @holdings.has(holding)
+  claim not @holdings.has(holding) and @holdings.size() == (old self).holdings.size() - 1
+  claim keeps_other_calls(old self, self, holding)
 
   released = @holdings.remove(holding) else panic("a call is released once")
   for at, hop in released.path {

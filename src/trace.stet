@@ -1,0 +1,82 @@
+// The record of one call's setup. The diagram is drawn from its events, so the rules of a setup are
+// stated here, of those events.
+import idmap { Id }
+import ./mesh { Link, Switch }
+import ./trunks { Hop }
+
+// A message's hop is in the direction that the message goes. `seized` is how many of the link's
+// circuits are seized once it has arrived.
+pub type Event =
+  | setup(Hop, seized: Int)
+  | crankback(Hop, seized: Int)
+  | connect(Hop)
+  | release(Hop, seized: Int)
+  | link_full(Hop)
+  | skipped_refused_link(Hop)
+  | skipped_loop(Hop)
+  | out_of_routes(Id<Switch>)
+
+pub type Trace {
+  pub readonly origin: Id<Switch>,
+  pub readonly events: List<Event> = [],
+  pub readonly refused: Set<Id<Link>> = Set(),
+}
+  claim every i, event in @events { may_follow(@origin, @events[..i], event) }
+  claim every link: Id<Link> { @refused.has(link) == was_refused(@events, link) }
+
+pub spec fn may_follow(origin: Id<Switch>, earlier: [Event], event: Event) -> Bool {
+  path = path_after(earlier)
+  match event {
+    // A link that refused the call is never offered it again, and no switch is in the path twice.
+    :setup(hop, _) => {
+      hop.from == end_of(origin, path)
+        and not was_refused(earlier, hop.link)
+        and not visits(origin, path, hop.to)
+    }
+    :link_full(hop) => hop.from == end_of(origin, path) and not was_refused(earlier, hop.link)
+
+    // A crankback returns to the switch that sent the setup, over the same link.
+    :crankback(hop, _) => {
+      path.last() is some(sent)
+        and hop.from == sent.to
+        and hop.to == sent.from
+        and hop.link == sent.link
+    }
+    else => true
+  }
+}
+
+// The hops that the setup has come forward over, less those that it was cranked back over.
+pub spec fn path_after(events: [Event]) -> [Hop] {
+  last = events.last() else return []
+  path = path_after(events[..events.size - 1])
+  match last {
+    :setup(hop, _) => path + [hop]
+    :crankback(_, _) => path[..max(path.size - 1, 0)]
+    else => path
+  }
+}
+
+pub spec fn end_of(origin: Id<Switch>, path: [Hop]) -> Id<Switch> {
+  if path.last() is some(hop) { hop.to } else { origin }
+}
+
+pub spec fn visits(origin: Id<Switch>, path: [Hop], switch: Id<Switch>) -> Bool {
+  switch == origin or any hop in path { hop.to == switch }
+}
+
+pub spec fn was_refused(events: [Event], link: Id<Link>) -> Bool {
+  any event in events {
+    event is :link_full(hop) | :crankback(hop, _) and hop.link == link
+  }
+}
+
+pub fn Trace.new(origin: Id<Switch>) -> Trace { Trace { origin } }
+
+pub fn Trace.record(edit self, event: Event) {
+  proved require may_follow(@origin, @events, event)
+  claim @events == old @events + [event]
+
+  if event is :link_full(hop) | :crankback(hop, _) { @refused.add(hop.link) }
+  @events.push(event)
+}
