@@ -2,7 +2,7 @@
 import idmap { Id }
 import ./mesh { Link, Mesh, Switch }
 import ./trace { Event, Trace, end_of, path_after, was_refused }
-import ./trunks { Holding, Hop, Trunks, uses }
+import ./trunks { Holding, Hop, Trunks, keeps_calls, uses }
 
 // `holding` is none if the call was refused.
 pub data Attempt { trace: Trace, holding: Id<Holding>? }
@@ -44,6 +44,8 @@ pub fn set_up(
     trunks.seized(link) == (old trunks).seized(link) + uses(path_after(result.trace.events), link)
   }
 
+  // The calls that were up keep what they held, and this one joins them if it's connected.
+  claim keeps_calls(old trunks, trunks, except: none)
   claim trunks.holdings.size() == (old trunks).holdings.size() + Int(result.holding is not none)
 
   holding = trunks.open()
@@ -60,6 +62,7 @@ pub fn set_up(
       trunks.seized(link) == (old trunks).seized(link) + uses(trunks.path(holding), link)
     }
 
+    invariant keeps_calls(old trunks, trunks, except: none)
     invariant trunks.holdings.size() == (old trunks).holdings.size() + 1
     invariant every i, route in mesh.routes(origin, destination) {
       if i < (tried.get(origin) else 0) {

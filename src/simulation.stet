@@ -1,5 +1,6 @@
 // Plays a scenario's script, one action at a time.
 import idmap { Id }
+import ./mesh { Link }
 import ./scenario { Action, Call, Scenario }
 import ./signaling
 import ./trace { Event }
@@ -15,6 +16,11 @@ pub type Simulation {
   pub readonly trunks: Trunks,
   pub readonly calls_up: Map<Id<Call>, Id<Holding>> = Map(),
 }
+  // No holding is left behind, so all links are idle once no call is up.
+  claim @trunks.holdings.size() == @calls_up.size
+  claim every link: Id<Link> {
+    if @calls_up.is_empty() { @trunks.seized(link) == 0 }
+  }
 
 pub fn Simulation.new(scenario: Scenario) -> Simulation {
   Simulation { trunks: Trunks.new(scenario.mesh.links) }

@@ -31,10 +31,10 @@ spec fn capacity_in(links: IdMap<Link>, link: Id<Link>) -> Int {
   if links.has(link) { links.at(link).capacity } else { 0 }
 }
 
-// Every call that was up, apart from `changed`, still holds what it held.
-pub spec fn keeps_other_calls(before: Trunks, after: Trunks, changed: Id<Holding>) -> Bool {
+// Every call that was up, apart from `except`, still holds what it held.
+pub spec fn keeps_calls(before: Trunks, after: Trunks, except: Id<Holding>?) -> Bool {
   every other: Id<Holding> {
-    if other != changed and before.holdings.has(other) {
+    if except != other and before.holdings.has(other) {
       after.holdings.has(other) and after.path(other) == before.path(other)
     }
   }
@@ -89,7 +89,7 @@ pub fn Trunks.release(edit self, holding: Id<Holding>) -> List<Hop> {
   }
 
   claim not @holdings.has(holding) and @holdings.size() == (old self).holdings.size() - 1
-  claim keeps_other_calls(old self, self, holding)
+  claim keeps_calls(old self, self, except: holding)
 
   released = @holdings.remove(holding) else panic("a call is released once")
   for at, hop in released.path {
