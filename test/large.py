@@ -1,0 +1,58 @@
+#!/usr/bin/env python3
+"""Runs the built program on a long script, a dense mesh and a long path."""
+import itertools
+import os
+import random
+import subprocess
+from collections import Counter
+from pathlib import Path
+
+IDLE = "No call is still up, and all links are idle.\n"
+
+
+def play(lines):
+    """Returns how many of the output's lines begin with each word, and its last line."""
+    Path("in").write_text("\n".join(lines))
+    counts = Counter()
+    with subprocess.Popen([os.environ["PROGRAM"], "in"], stdout=subprocess.PIPE, text=True) as run:
+        for line in run.stdout:
+            counts[line[:11].partition(" ")[0]] += 1
+    assert run.returncode == 0
+    return counts, line
+
+
+def full_mesh(size, capacity):
+    """Links every two switches. Each tries the direct link, and then every other neighbor."""
+    lines = [f"switch S{a}" for a in range(size)]
+    lines += [f"link S{a} S{b} {capacity(b)}" for a, b in itertools.combinations(range(size), 2)]
+    for a, b in itertools.permutations(range(size), 2):
+        others = " ".join(f"S{c}" for c in range(size) if c not in (a, b))
+        lines.append(f"route S{a} to S{b} via S{b} {others}")
+    return lines
+
+
+# Of 100,000 calls, 80 at a time compete for 90 circuits.
+rng = random.Random(1)
+lines = full_mesh(10, lambda _: 2)
+for call in range(100_000 + 80):
+    if call >= 80:
+        lines.append(f"release c{call - 80}")
+    if call < 100_000:
+        lines.append("call c{} from S{} to S{}".format(call, *rng.sample(range(10), 2)))
+counts, last = play(lines)
+assert counts["Connected:"] + counts["Refused:"] == 100_000 and counts["Refused:"] > 0
+assert counts["SETUP"] - counts["CRANKBACK"] == counts["CONNECT"] == counts["RELEASE"]
+assert last == IDLE
+
+# The last switch can't be reached. The setup mustn't try each of the 58! paths toward it.
+counts, last = play(full_mesh(60, lambda b: int(b < 59)) + ["call x from S0 to S59"])
+assert counts["Refused:"] == 1 and counts["SETUP"] == counts["CRANKBACK"] <= 60 * 59 // 2
+assert last == IDLE
+
+# The second call finds the last of 2,000 links full, and cranks back all the way.
+lines = [f"switch S{a}" for a in range(2001)]
+for a in range(2000):
+    lines += [f"link S{a} S{a + 1} {1 if a == 1999 else 2}", f"route S{a} to S2000 via S{a + 1}"]
+counts, last = play(lines + ["call x from S0 to S2000", "call y from S0 to S2000", "release x"])
+assert (counts["CONNECT"], counts["CRANKBACK"], counts["RELEASE"]) == (2000, 1999, 2000)
+assert last == IDLE
