@@ -15,6 +15,7 @@ pub const key = """
   Time runs down the page.
     ---> setup or crankback   ===> connect   ~~~> release
     X a switch cranks back    ! a switch meets a full link or runs out of routes
+  If rows wrap in less, type -S and Enter, and scroll sideways with the arrows.
 
   """
 

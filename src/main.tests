@@ -15,6 +15,7 @@ test "without a terminal, the diagram goes to standard output" with scenarios {
     Time runs down the page.
       ---> setup or crankback   ===> connect   ~~~> release
       X a switch cranks back    ! a switch meets a full link or runs out of routes
+    If rows wrap in less, type -S and Enter, and scroll sideways with the arrows.
 
     Call x from A to B
                A      B
