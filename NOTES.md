@@ -19,3 +19,20 @@
 5. A call is refused only when its originating switch has run out of routes, and then holds nothing.
 6. A release frees exactly the circuits that its call held, so once every call is released, all
    links are idle.
+
+## Other rules
+- The whole file is checked before anything is drawn, and the first mistake is reported by its line.
+- Each call is connected or refused before the script's next line, so setups never overlap.
+- A switch skips a route whose link has refused the call, or that leads to a switch in the path. It
+  sends no message for that, and the diagram says why it skipped.
+- A switch that runs out of routes cranks back. If the setup reaches it again by another link, it
+  starts again from its first choice.
+- A connect goes from the destination to the origin, and a release from the origin to the
+  destination.
+- Releasing a call that was refused frees nothing, and the diagram says so. Releasing a call that
+  was never attempted, or releasing one twice, is a mistake in the file.
+- A call's name can be used again once it has been released, even if the call was refused.
+- Calls that the script never releases stay up, and are named under the table.
+- Two switches have at most one link. A switch can't link, route or call to itself, and a `route`
+  line names each neighbor at most once.
+- The file is UTF-8. Names are case-sensitive, and can't hold control characters.
