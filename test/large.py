@@ -10,15 +10,31 @@ from pathlib import Path
 IDLE = "No call is still up, and all links are idle.\n"
 
 
+def check_table(rows, counts):
+    """Checks each row's sums, and that the columns add up to the diagram's messages."""
+    totals = Counter()
+    for row in rows:
+        capacity, offered, full, cranked_back, carried, peak, busy = map(int, row.split()[1:])
+        assert offered == full + cranked_back + carried, row
+        assert busy <= peak <= capacity, row
+        totals.update(SETUP=offered - full, CRANKBACK=cranked_back, CONNECT=carried)
+    for message in ("SETUP", "CRANKBACK", "CONNECT"):
+        assert totals[message] == counts[message], message
+
+
 def play(lines):
-    """Returns how many of the output's lines begin with each word, and its last line."""
+    """Returns how many of the diagram's lines begin with each word, and the output's last line."""
     Path("in").write_text("\n".join(lines))
     counts = Counter()
     with subprocess.Popen([os.environ["PROGRAM"], "in"], stdout=subprocess.PIPE, text=True) as run:
         for line in run.stdout:
+            if line == "Link usage\n":
+                break
             counts[line[:11].partition(" ")[0]] += 1
+        _heading, *rows, _blank, _totals, last = run.stdout
     assert run.returncode == 0
-    return counts, line
+    check_table(rows, counts)
+    return counts, last
 
 
 def full_mesh(size, capacity):
