@@ -18,6 +18,24 @@ pub type Mesh {
   pub readonly links: IdMap<Link> = IdMap.new(),
   neighbors: ManyToMany<Switch, Switch, Id<Link>> = ManyToMany.new(),
 }
+  claim every a: Id<Switch> {
+    every b: Id<Switch> {
+      if @neighbors.get(a, b) is some(link) { joins(@links, link, a, b) }
+    }
+  }
+  // A route's link joins its switch to the neighbor that it names.
+  claim every at: Id<Switch> {
+    if @switches.has(at) {
+      every _, routes in @switches.at(at).routes {
+        every route in routes { joins(@links, route.link, at, route.next) }
+      }
+    }
+  }
+
+// The link runs between these two different switches, in either direction.
+pub spec fn joins(links: IdMap<Link>, link: Id<Link>, a: Id<Switch>, b: Id<Switch>) -> Bool {
+  a != b and links.has(link) and (links.at(link).ends == (a, b) or links.at(link).ends == (b, a))
+}
 
 // Each case holds the names of the switches that it's about.
 pub type MeshError =
@@ -82,8 +100,16 @@ pub fn Mesh.add_routes(edit self, from: Str, to: Str, choices: [Str]) {
   @switches.at(at).routes[destination] = routes
 }
 
+pub spec fn listed_routes(mesh: Mesh, at: Id<Switch>, destination: Id<Switch>) -> [Route] {
+  claim every route in result { joins(mesh.links, route.link, at, route.next) }
+
+  if mesh.switches.has(at) { mesh.switches.at(at).routes.get(destination) else [] } else { [] }
+}
+
 // A switch whose routes to the destination were never listed has none.
 pub fn Mesh.routes(self, at: Id<Switch>, destination: Id<Switch>) -> [Route] {
+  claim result == listed_routes(self, at, destination)
+
   @switches.at(at).routes.get(destination) else []
 }
 

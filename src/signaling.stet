@@ -1,7 +1,7 @@
 // Routes a call's setup from switch to switch, with crankback, and releases it.
-import idmap { Id }
-import ./mesh { Link, Mesh, Switch }
-import ./trace { Event, Trace, end_of, path_after, was_refused }
+import idmap { Id, IdMap }
+import ./mesh { Link, Mesh, Switch, joins, listed_routes }
+import ./trace { Event, Setting, Trace, end_of, path_after, was_refused }
 import ./trunks { Holding, Hop, Trunks, keeps_calls, uses }
 
 // `holding` is none if the call was refused.
@@ -16,27 +16,34 @@ pub spec fn is_simple_path(origin: Id<Switch>, path: [Hop]) -> Bool {
   }
 }
 
+pub spec fn is_linked(links: IdMap<Link>, path: [Hop]) -> Bool {
+  every hop in path { joins(links, hop.link, hop.from, hop.to) }
+}
+
 pub fn set_up(
   mesh: Mesh,
   edit trunks: Trunks,
   origin: Id<Switch>,
   destination: Id<Switch>,
 ) -> Attempt {
-  claim result.trace.origin == origin
+  spec setting = Setting { mesh, origin, destination }
+  claim identical(result.trace.setting, setting)
 
   // A connected call holds the path that its trace shows, which leads to its destination.
   claim if result.holding is some(held) {
     trunks.holdings.has(held)
       and trunks.path(held) == path_after(result.trace.events)
       and is_simple_path(origin, trunks.path(held))
+      and is_linked(mesh.links, trunks.path(held))
       and end_of(origin, trunks.path(held)) == destination
   }
 
   // A call is refused only when every route of its originating switch has refused it.
   claim if result.holding is none {
-    path_after(result.trace.events).is_empty() and every route in mesh.routes(origin, destination) {
-      route.next == origin or was_refused(result.trace.events, route.link)
-    }
+    path_after(result.trace.events).is_empty()
+      and every route in listed_routes(mesh, origin, destination) {
+        was_refused(result.trace.events, route.link)
+      }
   }
 
   // The call keeps a circuit for each hop of its path, and no other circuit changes.
@@ -49,14 +56,15 @@ pub fn set_up(
   claim trunks.holdings.size() == (old trunks).holdings.size() + Int(result.holding is not none)
 
   holding = trunks.open()
-  var trace = Trace.new(origin), at = origin
+  var trace = Trace.new(proof_only(setting)), at = origin
 
   // How many of its routes each switch has been through since the setup last came forward to it.
   var tried = Map<Id<Switch>, Size>()
   while at != destination {
-    invariant trace.origin == origin
+    invariant identical(trace.setting, setting)
     invariant trunks.holdings.has(holding) and trunks.path(holding) == path_after(trace.events)
     invariant is_simple_path(origin, trunks.path(holding))
+    invariant is_linked(mesh.links, trunks.path(holding))
     invariant at == end_of(origin, trunks.path(holding))
     invariant every link: Id<Link> {
       trunks.seized(link) == (old trunks).seized(link) + uses(trunks.path(holding), link)
@@ -64,10 +72,9 @@ pub fn set_up(
 
     invariant keeps_calls(old trunks, trunks, except: none)
     invariant trunks.holdings.size() == (old trunks).holdings.size() + 1
-    invariant every i, route in mesh.routes(origin, destination) {
+    invariant every i, route in listed_routes(mesh, origin, destination) {
       if i < (tried.get(origin) else 0) {
-        route.next == origin
-          or trace.refused.has(route.link)
+        trace.refused.has(route.link)
           or (trunks.path(holding).first() is some(first) and first.link == route.link)
       }
     }
@@ -111,7 +118,7 @@ pub fn set_up(
   }
 
   for hop in reverse trunks.path(holding) {
-    invariant trace.origin == origin and path_after(trace.events) == trunks.path(holding)
+    invariant identical(trace.setting, setting) and path_after(trace.events) == trunks.path(holding)
 
     trace.record(:connect(hop.reversed()))
   }

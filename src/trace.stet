@@ -1,7 +1,7 @@
 // The record of one call's setup. The diagram is drawn from its events, so the rules of a setup are
 // stated here, of those events.
 import idmap { Id }
-import ./mesh { Link, Switch }
+import ./mesh { Link, Mesh, Route, Switch, joins, listed_routes }
 import ./trunks { Hop }
 
 // A message's hop is in the direction that the message goes. `seized` is how many of the link's
@@ -16,12 +16,16 @@ pub type Event =
   | skipped_loop(Hop)
   | out_of_routes(Id<Switch>)
 
+// What a setup begins with. Its events are judged against this.
+pub spec data Setting { mesh: Mesh, origin: Id<Switch>, destination: Id<Switch> }
+
 pub type Trace {
-  pub readonly origin: Id<Switch>,
+  pub readonly setting: ProofOnly<Setting>,
   pub readonly events: List<Event> = [],
   pub readonly refused: Set<Id<Link>> = Set(),
 }
-  claim every i, event in @events { may_follow(@origin, @events[..i], event) }
+  claim every i, event in @events { may_follow(@setting.origin, @events[..i], event) }
+  claim every i, event in @events { is_routed(@setting, @events[..i], event) }
   claim every link: Id<Link> { @refused.has(link) == was_refused(@events, link) }
 
 pub spec fn may_follow(origin: Id<Switch>, earlier: [Event], event: Event) -> Bool {
@@ -43,6 +47,20 @@ pub spec fn may_follow(origin: Id<Switch>, earlier: [Event], event: Event) -> Bo
         and hop.link == sent.link
     }
     else => true
+  }
+}
+
+// A switch only tries or skips its own routes to the destination, over a link that joins the two.
+pub spec fn is_routed(setting: Setting, earlier: [Event], event: Event) -> Bool {
+  at = end_of(setting.origin, path_after(earlier))
+  routes = listed_routes(setting.mesh, at, setting.destination)
+  match event {
+    :setup(hop, _) | :link_full(hop) | :skipped_refused_link(hop) | :skipped_loop(hop) => {
+      hop.from == at
+        and routes.has(Route { next: hop.to, link: hop.link })
+        and joins(setting.mesh.links, hop.link, hop.from, hop.to)
+    }
+    :crankback(_, _) | :connect(_) | :release(_, _) | :out_of_routes(_) => true
   }
 }
 
@@ -71,10 +89,11 @@ pub spec fn was_refused(events: [Event], link: Id<Link>) -> Bool {
   }
 }
 
-pub fn Trace.new(origin: Id<Switch>) -> Trace { Trace { origin } }
+pub fn Trace.new(setting: ProofOnly<Setting>) -> Trace { Trace { setting } }
 
 pub fn Trace.record(edit self, event: Event) {
-  proved require may_follow(@origin, @events, event)
+  proved require may_follow(@setting.origin, @events, event)
+  proved require is_routed(@setting, @events, event)
   claim @events == old @events + [event]
 
   if event is :link_full(hop) | :crankback(hop, _) { @refused.add(hop.link) }
