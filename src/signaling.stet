@@ -1,7 +1,7 @@
 // Routes a call's setup from switch to switch, with crankback, and releases it.
 import idmap { Id, IdMap }
 import ./mesh { Link, Mesh, Switch, joins, listed_routes }
-import ./trace { Event, Setting, Trace, end_of, path_after, was_refused }
+import ./trace { Event, Setting, Trace, end_of, path_after, visits, was_refused }
 import ./trunks { Holding, Hop, Trunks, keeps_calls, uses }
 
 // `holding` is none if the call was refused.
@@ -20,13 +20,21 @@ pub spec fn is_linked(links: IdMap<Link>, path: [Hop]) -> Bool {
   every hop in path { joins(links, hop.link, hop.from, hop.to) }
 }
 
+// A path hasn't used a link if it hasn't been to one of the link's ends.
+proof fn link_is_unused(links: IdMap<Link>, origin: Id<Switch>, path: [Hop], hop: Hop) {
+  require is_simple_path(origin, path), is_linked(links, path)
+  require joins(links, hop.link, hop.from, hop.to), not visits(origin, path, hop.to)
+  claim uses(path, hop.link) == 0
+}
+
 pub fn set_up(
   mesh: Mesh,
   edit trunks: Trunks,
   origin: Id<Switch>,
   destination: Id<Switch>,
 ) -> Attempt {
-  spec setting = Setting { mesh, origin, destination }
+  proved require identical(trunks.links, mesh.links)
+  spec setting = Setting { mesh, trunks: old trunks, origin, destination }
   claim identical(result.trace.setting, setting)
 
   // A connected call holds the path that its trace shows, which leads to its destination.
@@ -93,6 +101,7 @@ pub fn set_up(
         continue
       }
 
+      proof link_is_unused(mesh.links, origin, trunks.path(holding), hop)
       if trunks.seize(holding, hop) {
         trace.record(:setup(hop, trunks.seized(hop.link)))
         at = hop.to
@@ -113,6 +122,7 @@ pub fn set_up(
       return Attempt { trace, holding: none }
     }
 
+    proof link_is_unused(mesh.links, origin, trunks.path(holding), last)
     trace.record(:crankback(last.reversed(), trunks.seized(last.link)))
     at = last.from
   }

@@ -23,10 +23,14 @@ pub type Simulation {
   }
 
 pub fn Simulation.new(scenario: Scenario) -> Simulation {
+  claim identical(result.trunks.links, scenario.mesh.links) and result.calls_up.is_empty()
+
   Simulation { trunks: Trunks.new(scenario.mesh.links) }
 }
 
 pub fn Simulation.play(edit self, scenario: Scenario, action: Action) -> Episode {
+  proved require identical(@trunks.links, scenario.mesh.links)
+
   match action {
     :attempt(call) => @attempt(scenario, call)
     :release(call) => @release(call)
@@ -35,6 +39,7 @@ pub fn Simulation.play(edit self, scenario: Scenario, action: Action) -> Episode
 
 fn Simulation.attempt(edit self, scenario: Scenario, call: Id<Call>) -> Episode {
   require not @calls_up.has(call)
+  proved require identical(@trunks.links, scenario.mesh.links)
 
   Call { origin, destination, .. } = scenario.calls.at(call)
   attempt = signaling.set_up(scenario.mesh, edit @trunks, origin, destination)

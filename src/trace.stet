@@ -2,7 +2,7 @@
 // stated here, of those events.
 import idmap { Id }
 import ./mesh { Link, Mesh, Route, Switch, joins, listed_routes }
-import ./trunks { Hop }
+import ./trunks { Hop, Trunks, capacity_in }
 
 // A message's hop is in the direction that the message goes. `seized` is how many of the link's
 // circuits are seized once it has arrived.
@@ -17,7 +17,7 @@ pub type Event =
   | out_of_routes(Id<Switch>)
 
 // What a setup begins with. Its events are judged against this.
-pub spec data Setting { mesh: Mesh, origin: Id<Switch>, destination: Id<Switch> }
+pub spec data Setting { mesh: Mesh, trunks: Trunks, origin: Id<Switch>, destination: Id<Switch> }
 
 pub type Trace {
   pub readonly setting: ProofOnly<Setting>,
@@ -26,6 +26,7 @@ pub type Trace {
 }
   claim every i, event in @events { may_follow(@setting.origin, @events[..i], event) }
   claim every i, event in @events { is_routed(@setting, @events[..i], event) }
+  claim every event in @events { shows_real_load(@setting, event) }
   claim every link: Id<Link> { @refused.has(link) == was_refused(@events, link) }
 
 pub spec fn may_follow(origin: Id<Switch>, earlier: [Event], event: Event) -> Bool {
@@ -64,6 +65,21 @@ pub spec fn is_routed(setting: Setting, earlier: [Event], event: Event) -> Bool 
   }
 }
 
+// A link is shown as full only if other calls hold all of its circuits. The number shown as busy is
+// theirs, and one more while this call has one.
+pub spec fn shows_real_load(setting: Setting, event: Event) -> Bool {
+  match event {
+    :setup(hop, seized) => {
+      seized == setting.trunks.seized(hop.link) + 1
+        and seized <= capacity_in(setting.mesh.links, hop.link)
+    }
+    :crankback(hop, seized) => seized == setting.trunks.seized(hop.link)
+    :link_full(hop) => setting.trunks.seized(hop.link) == capacity_in(setting.mesh.links, hop.link)
+    :connect(_) | :skipped_refused_link(_) | :skipped_loop(_) | :out_of_routes(_) => true
+    :release(_, _) => false  // A setup sends none.
+  }
+}
+
 // The hops that the setup has come forward over, less those that it was cranked back over.
 pub spec fn path_after(events: [Event]) -> [Hop] {
   last = events.last() else return []
@@ -94,6 +110,7 @@ pub fn Trace.new(setting: ProofOnly<Setting>) -> Trace { Trace { setting } }
 pub fn Trace.record(edit self, event: Event) {
   proved require may_follow(@setting.origin, @events, event)
   proved require is_routed(@setting, @events, event)
+  proved require shows_real_load(@setting, event)
   claim @events == old @events + [event]
 
   if event is :link_full(hop) | :crankback(hop, _) { @refused.add(hop.link) }

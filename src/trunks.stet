@@ -27,7 +27,7 @@ pub spec fn uses(path: [Hop], link: Id<Link>) -> Int { path.count(hop => hop.lin
 
 spec fn seized_in(counts: Map<Id<Link>, Int>, link: Id<Link>) -> Int { counts.get(link) else 0 }
 
-spec fn capacity_in(links: IdMap<Link>, link: Id<Link>) -> Int {
+pub spec fn capacity_in(links: IdMap<Link>, link: Id<Link>) -> Int {
   if links.has(link) { links.at(link).capacity } else { 0 }
 }
 
@@ -61,6 +61,9 @@ pub fn Trunks.seize(edit self, holding: Id<Holding>, hop: Hop) -> Bool {
   require @holdings.has(holding)
   claim result == ((old self).seized(hop.link) < @links.at(hop.link).capacity)
   claim @path(holding) == (old self).path(holding) + if result { [hop] } else { [] }
+  claim every link: Id<Link> {
+    @seized(link) == (old self).seized(link) + Int(result and hop.link == link)
+  }
 
   seized = @seized(hop.link)
   if seized == @links.at(hop.link).capacity { return false }
@@ -73,6 +76,9 @@ pub fn Trunks.seize(edit self, holding: Id<Holding>, hop: Hop) -> Bool {
 pub fn Trunks.free_last(edit self, holding: Id<Holding>) -> Hop? {
   claim result == (old self).path(holding).last()
   claim @path(holding) + (if result is some(hop) { [hop] } else { [] }) == (old self).path(holding)
+  claim every link: Id<Link> {
+    @seized(link) == (old self).seized(link) - Int(result is some(hop) and hop.link == link)
+  }
 
   hop = try @holdings.at(holding).path.pop()
   @counts[hop.link] -= 1
