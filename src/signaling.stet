@@ -20,6 +20,31 @@ pub spec fn is_linked(links: IdMap<Link>, path: [Hop]) -> Bool {
   every hop in path { joins(links, hop.link, hop.from, hop.to) }
 }
 
+pub spec fn has_no_link_twice(path: [Hop]) -> Bool {
+  every hop in path { uses(path, hop.link) == 1 }
+}
+
+// There's a release message for each hop of the path, in order. It frees one circuit, and shows how
+// many are left.
+pub spec fn is_release(path: [Hop], before: Trunks, after: Trunks, events: [Event]) -> Bool {
+  events.size == path.size and every i, event in events {
+    event is :release(hop, seized)
+      and hop == path[i]
+      and seized == before.seized(hop.link) - 1
+      and seized == after.seized(hop.link)
+  }
+}
+
+proof fn links_differ(links: IdMap<Link>, origin: Id<Switch>, path: [Hop]) {
+  require is_simple_path(origin, path), is_linked(links, path)
+  claim has_no_link_twice(path)
+
+  if path.last() is some(last) {
+    links_differ(links, origin, path[..path.size - 1])
+    link_is_unused(links, origin, path[..path.size - 1], last)
+  }
+}
+
 // A path hasn't used a link if it hasn't been to one of the link's ends.
 proof fn link_is_unused(links: IdMap<Link>, origin: Id<Switch>, path: [Hop], hop: Hop) {
   require is_simple_path(origin, path), is_linked(links, path)
@@ -43,6 +68,7 @@ pub fn set_up(
       and trunks.path(held) == path_after(result.trace.events)
       and is_simple_path(origin, trunks.path(held))
       and is_linked(mesh.links, trunks.path(held))
+      and has_no_link_twice(trunks.path(held))
       and end_of(origin, trunks.path(held)) == destination
   }
 
@@ -61,6 +87,7 @@ pub fn set_up(
 
   // The calls that were up keep what they held, and this one joins them if it's connected.
   claim keeps_calls(old trunks, trunks, except: none)
+  claim if result.holding is some(held) { not (old trunks).holdings.has(held) }
   claim trunks.holdings.size() == (old trunks).holdings.size() + Int(result.holding is not none)
 
   holding = trunks.open()
@@ -133,11 +160,16 @@ pub fn set_up(
     trace.record(:connect(hop.reversed()))
   }
 
+  proof links_differ(mesh.links, origin, trunks.path(holding))
   Attempt { trace, holding }
 }
 
 // The release goes from the originating switch to the destination.
 pub fn release(edit trunks: Trunks, holding: Id<Holding>) -> List<Event> {
+  // The counts are read once the whole path is free, which only suits such a path.
+  proved require trunks.holdings.has(holding) and has_no_link_twice(trunks.path(holding))
+  claim is_release((old trunks).path(holding), old trunks, trunks, result)
+
   path = trunks.release(holding)
   path.map(hop => Event.release(hop, trunks.seized(hop.link)))
 }

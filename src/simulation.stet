@@ -2,9 +2,9 @@
 import idmap { Id }
 import ./mesh { Link }
 import ./scenario { Action, Call, Scenario }
-import ./signaling
+import ./signaling { has_no_link_twice, is_release }
 import ./trace { Event }
-import ./trunks { Holding, Hop, Trunks }
+import ./trunks { Holding, Hop, Trunks, uses }
 
 // A script can't know which calls will be refused, so releasing one of those isn't a mistake.
 pub type Outcome = connected(List<Hop>) | refused | released | nothing_to_release
@@ -21,6 +21,33 @@ pub type Simulation {
   claim every link: Id<Link> {
     if @calls_up.is_empty() { @trunks.seized(link) == 0 }
   }
+  // Each call that's up has a holding, which is no other call's.
+  claim every _, held in @calls_up {
+    @trunks.holdings.get(held) is some(holding) and has_no_link_twice(holding.path)
+  }
+  claim every call, held in @calls_up {
+    every other, other_held in @calls_up { call == other or held != other_held }
+  }
+
+// The path that the call holds, which is empty unless it's up.
+pub spec fn path_of(simulation: Simulation, call: Id<Call>) -> [Hop] {
+  held = simulation.calls_up.get(call) else return []
+  if simulation.trunks.holdings.has(held) { simulation.trunks.path(held) } else { [] }
+}
+
+// Every other call is as it was, and only the circuits of this one were seized or freed.
+pub spec fn changes_only(call: Id<Call>, before: Simulation, after: Simulation) -> Bool {
+  (every other: Id<Call> {
+    if other != call {
+      after.calls_up.has(other) == before.calls_up.has(other)
+        and path_of(after, other) == path_of(before, other)
+    }
+  })
+    and every link: Id<Link> {
+      after.trunks.seized(link) - uses(path_of(after, call), link)
+        == before.trunks.seized(link) - uses(path_of(before, call), link)
+    }
+}
 
 pub fn Simulation.new(scenario: Scenario) -> Simulation {
   claim identical(result.trunks.links, scenario.mesh.links) and result.calls_up.is_empty()
@@ -30,6 +57,16 @@ pub fn Simulation.new(scenario: Scenario) -> Simulation {
 
 pub fn Simulation.play(edit self, scenario: Scenario, action: Action) -> Episode {
   proved require identical(@trunks.links, scenario.mesh.links)
+  claim action is :attempt(call) | :release(call) and result.call == call
+  claim changes_only(result.call, old self, self)
+
+  // A release ends the call that it names, and its messages follow that call's path.
+  claim if action is :release(call) {
+    not @calls_up.has(call)
+      and result.outcome
+        == (if (old @calls_up).has(call) { :released } else { :nothing_to_release })
+      and is_release(path_of(old self, call), old @trunks, @trunks, result.events)
+  }
 
   match action {
     :attempt(call) => @attempt(scenario, call)
