@@ -1,9 +1,9 @@
 // Plays a scenario's script, one action at a time.
 import idmap { Id }
-import ./mesh { Link }
+import ./mesh { Link, Mesh, listed_routes }
 import ./scenario { Action, Call, Scenario }
-import ./signaling { has_no_link_twice, is_release }
-import ./trace { Event }
+import ./signaling { has_no_link_twice, is_linked, is_release, is_simple_path }
+import ./trace { Event, Setting, end_of, keeps_rules, path_after, was_refused }
 import ./trunks { Holding, Hop, Trunks, uses }
 
 // A script can't know which calls will be refused, so releasing one of those isn't a mistake.
@@ -49,6 +49,30 @@ pub spec fn changes_only(call: Id<Call>, before: Simulation, after: Simulation) 
     }
 }
 
+// The events keep the rules of a setup, and the outcome is the one that they lead to.
+pub spec fn is_attempt(setting: Setting, episode: Episode) -> Bool {
+  Setting { mesh, origin, destination, .. } = setting
+  path = path_after(episode.events)
+  keeps_rules(setting, episode.events) and match episode.outcome {
+    :connected(shown) => {
+      shown == path
+        and is_simple_path(origin, path)
+        and is_linked(mesh.links, path)
+        and end_of(origin, path) == destination
+    }
+    :refused => {
+      path.is_empty() and every route in listed_routes(mesh, origin, destination) {
+        was_refused(episode.events, route.link)
+      }
+    }
+    :released | :nothing_to_release => false
+  }
+}
+
+pub spec fn setting_of(mesh: Mesh, trunks: Trunks, call: Call) -> Setting {
+  Setting { mesh, trunks, origin: call.origin, destination: call.destination }
+}
+
 pub fn Simulation.new(scenario: Scenario) -> Simulation {
   claim identical(result.trunks.links, scenario.mesh.links) and result.calls_up.is_empty()
 
@@ -59,6 +83,14 @@ pub fn Simulation.play(edit self, scenario: Scenario, action: Action) -> Episode
   proved require identical(@trunks.links, scenario.mesh.links)
   claim action is :attempt(call) | :release(call) and result.call == call
   claim changes_only(result.call, old self, self)
+
+  // A call is routed between its own two switches, and holds the path that its events show.
+  claim if action is :attempt(call) {
+    scenario.calls.get(call) is some(details)
+      and is_attempt(setting_of(scenario.mesh, old @trunks, details), result)
+      and @calls_up.has(call) == (result.outcome is :connected(_))
+      and path_of(self, call) == path_after(result.events)
+  }
 
   // A release ends the call that it names, and its messages follow that call's path.
   claim if action is :release(call) {

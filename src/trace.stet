@@ -24,10 +24,16 @@ pub type Trace {
   pub readonly events: List<Event> = [],
   pub readonly refused: Set<Id<Link>> = Set(),
 }
-  claim every i, event in @events { may_follow(@setting.origin, @events[..i], event) }
-  claim every i, event in @events { is_routed(@setting, @events[..i], event) }
-  claim every event in @events { shows_real_load(@setting, event) }
+  claim keeps_rules(@setting, @events)
   claim every link: Id<Link> { @refused.has(link) == was_refused(@events, link) }
+
+pub spec fn keeps_rules(setting: Setting, events: [Event]) -> Bool {
+  every i, event in events {
+    may_follow(setting.origin, events[..i], event)
+      and is_routed(setting, events[..i], event)
+      and shows_real_load(setting, event)
+  }
+}
 
 pub spec fn may_follow(origin: Id<Switch>, earlier: [Event], event: Event) -> Bool {
   path = path_after(earlier)
