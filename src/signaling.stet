@@ -1,7 +1,9 @@
 // Routes a call's setup from switch to switch, with crankback, and releases it.
 import idmap { Id, IdMap }
 import ./mesh { Link, Mesh, Switch, joins, listed_routes }
-import ./trace { Event, Setting, Trace, end_of, path_after, visits, was_refused }
+import ./trace {
+  Event, Setting, Trace, end_of, is_blocked_in_transit, path_after, visits, was_refused,
+}
 import ./trunks { Holding, Hop, Trunks, keeps_calls, uses }
 
 // `holding` is none if the call was refused.
@@ -107,10 +109,22 @@ pub fn set_up(
 
     invariant keeps_calls(old trunks, trunks, except: none)
     invariant trunks.holdings.size() == (old trunks).holdings.size() + 1
-    invariant every i, route in listed_routes(mesh, origin, destination) {
-      if i < (tried.get(origin) else 0) {
-        trace.refused.has(route.link)
-          or (trunks.path(holding).first() is some(first) and first.link == route.link)
+    invariant not is_blocked_in_transit(trace.events)
+
+    // Each route that a switch in the path has been through is closed, or is the one that it's on.
+    invariant every i, route in listed_routes(mesh, at, destination) {
+      if i < (tried.get(at) else 0) {
+        trace.refused.has(route.link) or visits(origin, trunks.path(holding), route.next)
+      }
+    }
+
+    invariant every k, sent in trunks.path(holding) {
+      every i, route in listed_routes(mesh, sent.from, destination) {
+        if i < (tried.get(sent.from) else 0) {
+          route.link == sent.link
+            or trace.refused.has(route.link)
+            or visits(origin, trunks.path(holding)[..k], route.next)
+        }
       }
     }
 
@@ -156,6 +170,7 @@ pub fn set_up(
 
   for hop in reverse trunks.path(holding) {
     invariant identical(trace.setting, setting) and path_after(trace.events) == trunks.path(holding)
+    invariant not is_blocked_in_transit(trace.events)
 
     trace.record(:connect(hop.reversed()))
   }

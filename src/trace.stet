@@ -31,6 +31,7 @@ pub spec fn keeps_rules(setting: Setting, events: [Event]) -> Bool {
   every i, event in events {
     may_follow(setting.origin, events[..i], event)
       and is_routed(setting, events[..i], event)
+      and is_justified(setting, events[..i], event)
       and shows_real_load(setting, event)
   }
 }
@@ -69,6 +70,34 @@ pub spec fn is_routed(setting: Setting, earlier: [Event], event: Event) -> Bool 
     }
     :crankback(_, _) | :connect(_) | :release(_, _) | :out_of_routes(_) => true
   }
+}
+
+// A switch offers the call to its first route that's open, and only skips or gives up on routes
+// that aren't. It cranks back when it meets a full link or runs out of routes, and only then.
+pub spec fn is_justified(setting: Setting, earlier: [Event], event: Event) -> Bool {
+  path = path_after(earlier)
+  at = end_of(setting.origin, path)
+  routes = listed_routes(setting.mesh, at, setting.destination)
+  (event is :crankback(_, _)) == is_blocked_in_transit(earlier) and match event {
+    :setup(hop, _) | :link_full(hop) => any i, route in routes {
+      route == Route { next: hop.to, link: hop.link }
+        and every j in 0..i { is_closed(setting.origin, earlier, routes[j]) }
+    }
+    :skipped_refused_link(hop) => was_refused(earlier, hop.link)
+    :skipped_loop(hop) => visits(setting.origin, path, hop.to)
+    :out_of_routes(switch) => {
+      switch == at and every route in routes { is_closed(setting.origin, earlier, route) }
+    }
+    :crankback(_, _) | :connect(_) | :release(_, _) => true
+  }
+}
+
+pub spec fn is_closed(origin: Id<Switch>, earlier: [Event], route: Route) -> Bool {
+  was_refused(earlier, route.link) or visits(origin, path_after(earlier), route.next)
+}
+
+pub spec fn is_blocked_in_transit(events: [Event]) -> Bool {
+  events.last() is some(:link_full(_) | :out_of_routes(_)) and not path_after(events).is_empty()
 }
 
 // A link is shown as full only if other calls hold all of its circuits. The number shown as busy is
@@ -116,6 +145,7 @@ pub fn Trace.new(setting: ProofOnly<Setting>) -> Trace { Trace { setting } }
 pub fn Trace.record(edit self, event: Event) {
   proved require may_follow(@setting.origin, @events, event)
   proved require is_routed(@setting, @events, event)
+  proved require is_justified(@setting, @events, event)
   proved require shows_real_load(@setting, event)
   claim @events == old @events + [event]
 
