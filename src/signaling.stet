@@ -2,7 +2,8 @@
 import idmap { Id, IdMap }
 import ./mesh { Link, Mesh, Switch, joins, listed_routes }
 import ./trace {
-  Event, Setting, Trace, end_of, is_blocked_in_transit, path_after, visits, was_refused,
+  Event, Setting, Trace, connected_path, end_of, is_blocked_in_transit, path_after, visits,
+  was_refused,
 }
 import ./trunks { Holding, Hop, Trunks, keeps_calls, uses }
 
@@ -82,6 +83,9 @@ pub fn set_up(
       }
   }
 
+  // A connect comes back over each hop of the path, from the destination to the origin.
+  claim connected_path(result.trace.events) == path_after(result.trace.events)
+
   // The call keeps a circuit for each hop of its path, and no other circuit changes.
   claim every link: Id<Link> {
     trunks.seized(link) == (old trunks).seized(link) + uses(path_after(result.trace.events), link)
@@ -109,7 +113,7 @@ pub fn set_up(
 
     invariant keeps_calls(old trunks, trunks, except: none)
     invariant trunks.holdings.size() == (old trunks).holdings.size() + 1
-    invariant not is_blocked_in_transit(trace.events)
+    invariant not is_blocked_in_transit(trace.events) and connected_path(trace.events).is_empty()
 
     // Each route that a switch in the path has been through is closed, or is the one that it's on.
     invariant every i, route in listed_routes(mesh, at, destination) {
@@ -168,9 +172,10 @@ pub fn set_up(
     at = last.from
   }
 
-  for hop in reverse trunks.path(holding) {
+  for i, hop in reverse trunks.path(holding) {
     invariant identical(trace.setting, setting) and path_after(trace.events) == trunks.path(holding)
     invariant not is_blocked_in_transit(trace.events)
+    invariant connected_path(trace.events) == trunks.path(holding)[i..]
 
     trace.record(:connect(hop.reversed()))
   }

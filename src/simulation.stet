@@ -3,7 +3,7 @@ import idmap { Id }
 import ./mesh { Link, Mesh, listed_routes }
 import ./scenario { Action, Call, Scenario }
 import ./signaling { has_no_link_twice, is_linked, is_release, is_simple_path }
-import ./trace { Event, Setting, end_of, keeps_rules, path_after, was_refused }
+import ./trace { Event, Setting, connected_path, end_of, keeps_rules, path_after, was_refused }
 import ./trunks { Holding, Hop, Trunks, uses }
 
 // A script can't know which calls will be refused, so releasing one of those isn't a mistake.
@@ -53,20 +53,22 @@ pub spec fn changes_only(call: Id<Call>, before: Simulation, after: Simulation) 
 pub spec fn is_attempt(setting: Setting, episode: Episode) -> Bool {
   Setting { mesh, origin, destination, .. } = setting
   path = path_after(episode.events)
-  keeps_rules(setting, episode.events) and match episode.outcome {
-    :connected(shown) => {
-      shown == path
-        and is_simple_path(origin, path)
-        and is_linked(mesh.links, path)
-        and end_of(origin, path) == destination
-    }
-    :refused => {
-      path.is_empty() and every route in listed_routes(mesh, origin, destination) {
-        was_refused(episode.events, route.link)
+  keeps_rules(setting, episode.events)
+    and connected_path(episode.events) == path
+    and match episode.outcome {
+      :connected(shown) => {
+        shown == path
+          and is_simple_path(origin, path)
+          and is_linked(mesh.links, path)
+          and end_of(origin, path) == destination
       }
+      :refused => {
+        path.is_empty() and every route in listed_routes(mesh, origin, destination) {
+          was_refused(episode.events, route.link)
+        }
+      }
+      :released | :nothing_to_release => false
     }
-    :released | :nothing_to_release => false
-  }
 }
 
 pub spec fn setting_of(mesh: Mesh, trunks: Trunks, call: Call) -> Setting {

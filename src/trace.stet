@@ -59,10 +59,11 @@ pub spec fn may_follow(origin: Id<Switch>, earlier: [Event], event: Event) -> Bo
 }
 
 // A switch only tries or skips its own routes to the destination, over a link that joins the two.
+// Connects begin when the setup reaches the destination, and nothing else happens after that.
 pub spec fn is_routed(setting: Setting, earlier: [Event], event: Event) -> Bool {
   at = end_of(setting.origin, path_after(earlier))
   routes = listed_routes(setting.mesh, at, setting.destination)
-  match event {
+  (event is :connect(_)) == (at == setting.destination) and match event {
     :setup(hop, _) | :link_full(hop) | :skipped_refused_link(hop) | :skipped_loop(hop) => {
       hop.from == at
         and routes.has(Route { next: hop.to, link: hop.link })
@@ -123,6 +124,17 @@ pub spec fn path_after(events: [Event]) -> [Hop] {
     :setup(hop, _) => path + [hop]
     :crankback(_, _) => path[..max(path.size - 1, 0)]
     else => path
+  }
+}
+
+// The hops that a connect has come back over, as the setup went over them.
+pub spec fn connected_path(events: [Event]) -> [Hop] {
+  last = events.last() else return []
+  path = connected_path(events[..events.size - 1])
+  if last is :connect(hop) {
+    [Hop { from: hop.to, to: hop.from, link: hop.link }] + path
+  } else {
+    path
   }
 }
 
