@@ -55,6 +55,13 @@ proof fn link_is_unused(links: IdMap<Link>, origin: Id<Switch>, path: [Hop], hop
   claim uses(path, hop.link) == 0
 }
 
+spec fn all_but(links: [Id<Link>], link: Id<Link>) -> [Id<Link>] {
+  claim if links.has(link) { result.size < links.size }
+  claim every other in links { other == link or result.has(other) }
+
+  links.filter(other => other != link)
+}
+
 pub fn set_up(
   mesh: Mesh,
   edit trunks: Trunks,
@@ -64,6 +71,7 @@ pub fn set_up(
   proved require identical(trunks.links, mesh.links)
   spec setting = Setting { mesh, trunks: old trunks, origin, destination }
   claim identical(result.trace.setting, setting)
+  claim terminates
 
   // A connected call holds the path that its trace shows, which leads to its destination.
   claim if result.holding is some(held) {
@@ -101,7 +109,21 @@ pub fn set_up(
 
   // How many of its routes each switch has been through since the setup last came forward to it.
   var tried = Map<Id<Switch>, Size>()
+  spec var untried = mesh.links.ids()[..]
   while at != destination {
+    // Each turn offers the call a new link, or cranks back, or skips a route.
+    decreases (
+      untried.size,
+      trunks.path(holding).size,
+      max(listed_routes(mesh, at, destination).size - (tried.get(at) else 0), 0),
+    )
+
+    invariant every link: Id<Link> {
+      if mesh.links.has(link) {
+        untried.has(link) or trace.refused.has(link) or uses(trunks.path(holding), link) > 0
+      }
+    }
+
     invariant identical(trace.setting, setting)
     invariant trunks.holdings.has(holding) and trunks.path(holding) == path_after(trace.events)
     invariant is_simple_path(origin, trunks.path(holding))
@@ -112,6 +134,7 @@ pub fn set_up(
     }
 
     invariant keeps_calls(old trunks, trunks, except: none)
+      and not (old trunks).holdings.has(holding)
     invariant trunks.holdings.size() == (old trunks).holdings.size() + 1
     invariant not is_blocked_in_transit(trace.events) and connected_path(trace.events).is_empty()
 
@@ -147,6 +170,8 @@ pub fn set_up(
       }
 
       proof link_is_unused(mesh.links, origin, trunks.path(holding), hop)
+      prove untried.has(hop.link)
+      spec untried = all_but(untried, hop.link)
       if trunks.seize(holding, hop) {
         trace.record(:setup(hop, trunks.seized(hop.link)))
         at = hop.to

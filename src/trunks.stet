@@ -65,6 +65,8 @@ pub fn Trunks.seize(edit self, holding: Id<Holding>, hop: Hop) -> Bool {
     @seized(link) == (old self).seized(link) + Int(result and hop.link == link)
   }
 
+  claim keeps_calls(old self, self, except: holding)
+
   seized = @seized(hop.link)
   if seized == @links.at(hop.link).capacity { return false }
   @counts[hop.link] = seized + 1
@@ -79,6 +81,8 @@ pub fn Trunks.free_last(edit self, holding: Id<Holding>) -> Hop? {
   claim every link: Id<Link> {
     @seized(link) == (old self).seized(link) - Int(result is some(hop) and hop.link == link)
   }
+
+  claim keeps_calls(old self, self, except: holding)
 
   hop = try @holdings.at(holding).path.pop()
   @counts[hop.link] -= 1
