@@ -1,66 +1,14 @@
 // Routes a call's setup from switch to switch, with crankback, and releases it.
-import idmap { Id, IdMap }
-import ./mesh { Link, Mesh, Switch, joins, listed_routes }
+import idmap { Id }
+import ./mesh { Link, Mesh, Switch, listed_routes }
+import ./paths { end_of, has_no_link_twice, is_linked, is_simple_path, visits }
 import ./trace {
-  Event, Setting, Trace, connected_path, end_of, is_blocked_in_transit, path_after, visits,
-  was_refused,
+  Event, Setting, Trace, connected_path, is_blocked_in_transit, path_after, was_refused,
 }
 import ./trunks { Holding, Hop, Trunks, keeps_calls, uses }
 
 // `holding` is none if the call was refused.
 pub data Attempt { trace: Trace, holding: Id<Holding>? }
-
-// Each hop starts where the last one ended, and goes to a switch that isn't yet in the path.
-pub spec fn is_simple_path(origin: Id<Switch>, path: [Hop]) -> Bool {
-  every i, hop in path {
-    hop.from == (if i == 0 { origin } else { path[i - 1].to })
-      and hop.to != origin
-      and every j in 0..i { path[j].to != hop.to }
-  }
-}
-
-pub spec fn is_linked(links: IdMap<Link>, path: [Hop]) -> Bool {
-  every hop in path { joins(links, hop.link, hop.from, hop.to) }
-}
-
-pub spec fn has_no_link_twice(path: [Hop]) -> Bool {
-  every hop in path { uses(path, hop.link) == 1 }
-}
-
-// There's a release message for each hop of the path, in order. It frees one circuit, and shows how
-// many are left.
-pub spec fn is_release(path: [Hop], before: Trunks, after: Trunks, events: [Event]) -> Bool {
-  events.size == path.size and every i, event in events {
-    event is :release(hop, seized)
-      and hop == path[i]
-      and seized == before.seized(hop.link) - 1
-      and seized == after.seized(hop.link)
-  }
-}
-
-proof fn links_differ(links: IdMap<Link>, origin: Id<Switch>, path: [Hop]) {
-  require is_simple_path(origin, path), is_linked(links, path)
-  claim has_no_link_twice(path)
-
-  if path.last() is some(last) {
-    links_differ(links, origin, path[..path.size - 1])
-    link_is_unused(links, origin, path[..path.size - 1], last)
-  }
-}
-
-// A path hasn't used a link if it hasn't been to one of the link's ends.
-proof fn link_is_unused(links: IdMap<Link>, origin: Id<Switch>, path: [Hop], hop: Hop) {
-  require is_simple_path(origin, path), is_linked(links, path)
-  require joins(links, hop.link, hop.from, hop.to), not visits(origin, path, hop.to)
-  claim uses(path, hop.link) == 0
-}
-
-spec fn all_but(links: [Id<Link>], link: Id<Link>) -> [Id<Link>] {
-  claim if links.has(link) { result.size < links.size }
-  claim every other in links { other == link or result.has(other) }
-
-  links.filter(other => other != link)
-}
 
 pub fn set_up(
   mesh: Mesh,
@@ -138,21 +86,16 @@ pub fn set_up(
     invariant trunks.holdings.size() == (old trunks).holdings.size() + 1
     invariant not is_blocked_in_transit(trace.events) and connected_path(trace.events).is_empty()
 
-    // Each route that a switch in the path has been through is closed, or is the one that it's on.
-    invariant every i, route in listed_routes(mesh, at, destination) {
-      if i < (tried.get(at) else 0) {
-        trace.refused.has(route.link) or visits(origin, trunks.path(holding), route.next)
-      }
-    }
-
+    invariant passed_only_closed(setting, trace.refused, tried, trunks.path(holding), at, none)
     invariant every k, sent in trunks.path(holding) {
-      every i, route in listed_routes(mesh, sent.from, destination) {
-        if i < (tried.get(sent.from) else 0) {
-          route.link == sent.link
-            or trace.refused.has(route.link)
-            or visits(origin, trunks.path(holding)[..k], route.next)
-        }
-      }
+      passed_only_closed(
+        setting,
+        trace.refused,
+        tried,
+        trunks.path(holding)[..k],
+        sent.from,
+        sent.link,
+      )
     }
 
     choice = tried.get(at) else 0
@@ -169,7 +112,7 @@ pub fn set_up(
         continue
       }
 
-      proof link_is_unused(mesh.links, origin, trunks.path(holding), hop)
+      proof paths.link_is_unused(mesh.links, origin, trunks.path(holding), hop)
       prove untried.has(hop.link)
       spec untried = all_but(untried, hop.link)
       if trunks.seize(holding, hop) {
@@ -192,7 +135,7 @@ pub fn set_up(
       return Attempt { trace, holding: none }
     }
 
-    proof link_is_unused(mesh.links, origin, trunks.path(holding), last)
+    proof paths.link_is_unused(mesh.links, origin, trunks.path(holding), last)
     trace.record(:crankback(last.reversed(), trunks.seized(last.link)))
     at = last.from
   }
@@ -205,8 +148,45 @@ pub fn set_up(
     trace.record(:connect(hop.reversed()))
   }
 
-  proof links_differ(mesh.links, origin, trunks.path(holding))
+  proof paths.links_differ(mesh.links, origin, trunks.path(holding))
   Attempt { trace, holding }
+}
+
+// Each route that the switch `at` has been through is closed, or is the one that it's waiting on.
+// `path` is the part that leads to that switch.
+spec fn passed_only_closed(
+  setting: Setting,
+  refused: Set<Id<Link>>,
+  tried: Map<Id<Switch>, Size>,
+  path: [Hop],
+  at: Id<Switch>,
+  waiting_on: Id<Link>?,
+) -> Bool {
+  every i, route in listed_routes(setting.mesh, at, setting.destination) {
+    if i < (tried.get(at) else 0) {
+      waiting_on == route.link
+        or refused.has(route.link)
+        or visits(setting.origin, path, route.next)
+    }
+  }
+}
+
+spec fn all_but(links: [Id<Link>], link: Id<Link>) -> [Id<Link>] {
+  claim if links.has(link) { result.size < links.size }
+  claim every other in links { other == link or result.has(other) }
+
+  links.filter(other => other != link)
+}
+
+// There's a release message for each hop of the path, in order. It frees one circuit, and shows how
+// many are left.
+pub spec fn is_release(path: [Hop], before: Trunks, after: Trunks, events: [Event]) -> Bool {
+  events.size == path.size and every i, event in events {
+    event is :release(hop, seized)
+      and hop == path[i]
+      and seized == before.seized(hop.link) - 1
+      and seized == after.seized(hop.link)
+  }
 }
 
 // The release goes from the originating switch to the destination.

@@ -1,9 +1,10 @@
 // Plays a scenario's script, one action at a time.
 import idmap { Id }
 import ./mesh { Link, Mesh, listed_routes }
+import ./paths { end_of, has_no_link_twice, is_linked, is_simple_path }
 import ./scenario { Action, Call, Scenario }
-import ./signaling { has_no_link_twice, is_linked, is_release, is_simple_path }
-import ./trace { Event, Setting, connected_path, end_of, keeps_rules, path_after, was_refused }
+import ./signaling { is_release }
+import ./trace { Event, Setting, connected_path, keeps_rules, path_after, was_refused }
 import ./trunks { Holding, Hop, Trunks, uses }
 
 // A script can't know which calls will be refused, so releasing one of those isn't a mistake.

@@ -2,6 +2,7 @@
 // stated here, of those events.
 import idmap { Id }
 import ./mesh { Link, Mesh, Route, Switch, joins, listed_routes }
+import ./paths { end_of, visits }
 import ./trunks { Hop, Trunks, capacity_in }
 
 // A message's hop is in the direction that the message goes. `seized` is how many of the link's
@@ -136,14 +137,6 @@ pub spec fn connected_path(events: [Event]) -> [Hop] {
   } else {
     path
   }
-}
-
-pub spec fn end_of(origin: Id<Switch>, path: [Hop]) -> Id<Switch> {
-  if path.last() is some(hop) { hop.to } else { origin }
-}
-
-pub spec fn visits(origin: Id<Switch>, path: [Hop], switch: Id<Switch>) -> Bool {
-  switch == origin or any hop in path { hop.to == switch }
 }
 
 pub spec fn was_refused(events: [Event], link: Id<Link>) -> Bool {
