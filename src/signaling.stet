@@ -34,6 +34,7 @@ pub fn set_up(
   // A call is refused only when every route of its originating switch has refused it.
   claim if result.holding is none {
     path_after(result.trace.events).is_empty()
+      and result.trace.events.last() == :out_of_routes(origin)
       and every route in listed_routes(mesh, origin, destination) {
         was_refused(result.trace.events, route.link)
       }
@@ -68,7 +69,9 @@ pub fn set_up(
 
     invariant every link: Id<Link> {
       if mesh.links.has(link) {
-        untried.has(link) or trace.refused.has(link) or uses(trunks.path(holding), link) > 0
+        untried.has(link)
+          or trace.refused.has(link)
+          or any hop in trunks.path(holding) { hop.link == link }
       }
     }
 

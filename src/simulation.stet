@@ -1,11 +1,11 @@
 // Plays a scenario's script, one action at a time.
 import idmap { Id }
-import ./mesh { Link, Mesh, listed_routes }
+import ./mesh { Link, Mesh, Route, listed_routes }
 import ./paths { end_of, has_no_link_twice, is_linked, is_simple_path }
 import ./scenario { Action, Call, Scenario }
 import ./signaling { is_release }
 import ./trace { Event, Setting, connected_path, keeps_rules, path_after, was_refused }
-import ./trunks { Holding, Hop, Trunks, uses }
+import ./trunks { Holding, Hop, Trunks, capacity_in, uses }
 
 // A script can't know which calls will be refused, so releasing one of those isn't a mistake.
 pub type Outcome = connected(List<Hop>) | refused | released | nothing_to_release
@@ -64,12 +64,26 @@ pub spec fn is_attempt(setting: Setting, episode: Episode) -> Bool {
           and end_of(origin, path) == destination
       }
       :refused => {
-        path.is_empty() and every route in listed_routes(mesh, origin, destination) {
-          was_refused(episode.events, route.link)
-        }
+        path.is_empty()
+          and episode.events.last() == :out_of_routes(origin)
+          and every route in listed_routes(mesh, origin, destination) {
+            was_refused(episode.events, route.link)
+          }
       }
       :released | :nothing_to_release => false
     }
+}
+
+// A caller is never turned away while one of its switch's routes has a free circuit straight to the
+// destination.
+pub proof fn direct_circuit_connects(setting: Setting, episode: Episode, route: Route) {
+  require is_attempt(setting, episode)
+  require listed_routes(setting.mesh, setting.origin, setting.destination).has(route)
+  require route.next == setting.destination
+  require setting.trunks.seized(route.link) < capacity_in(setting.mesh.links, route.link)
+  claim episode.outcome is :connected(_)
+
+  trace.last_link_never_refuses(setting, episode.events, route.link)
 }
 
 pub spec fn setting_of(mesh: Mesh, trunks: Trunks, call: Call) -> Setting {

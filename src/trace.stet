@@ -145,6 +145,19 @@ pub spec fn was_refused(events: [Event], link: Id<Link>) -> Bool {
   }
 }
 
+// A setup that crosses a link to the destination has arrived, so it's never cranked back over it.
+pub proof fn last_link_never_refuses(setting: Setting, events: [Event], link: Id<Link>) {
+  require keeps_rules(setting, events)
+  require joins(setting.mesh.links, link, setting.origin, setting.destination)
+  require setting.trunks.seized(link) < capacity_in(setting.mesh.links, link)
+  claim not was_refused(events, link)
+  claim every hop in path_after(events) { hop.link != link or hop.to == setting.destination }
+
+  if not events.is_empty() {
+    last_link_never_refuses(setting, events[..events.size - 1], link)
+  }
+}
+
 pub fn Trace.new(setting: ProofOnly<Setting>) -> Trace { Trace { setting } }
 
 pub fn Trace.record(edit self, event: Event) {
