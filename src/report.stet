@@ -7,7 +7,7 @@ import ./usage { Usage }
 // Plays the script as it prints, so that a long diagram is never held in memory.
 pub fn print_lines<E>(scenario: Scenario, print: fn(Str) fails E) {
   diagram = Ladder.new(scenario.mesh)
-  var simulation = Simulation.new(scenario), usage = Usage.new(scenario)
+  var simulation = Simulation.new(scenario), usage = Usage.new(scenario.mesh)
   print(ladder.key)
   for action in scenario.script {
     episode = simulation.play(scenario, action)
@@ -17,7 +17,7 @@ pub fn print_lines<E>(scenario: Scenario, print: fn(Str) fails E) {
   }
 
   print("Link usage")
-  print(usage.table(scenario, simulation))
+  print(usage.table(simulation))
   print(usage.totals())
   print(calls_left_up(scenario, simulation))
 }

@@ -1,5 +1,6 @@
 // Plays a scenario's script, one action at a time.
 import idmap { Id }
+import ./counting { adds_up }
 import ./mesh { Link, Mesh, Route, listed_routes }
 import ./paths { end_of, has_no_link_twice, is_linked, is_simple_path }
 import ./scenario { Action, Call, Scenario }
@@ -100,6 +101,7 @@ pub fn Simulation.play(edit self, scenario: Scenario, action: Action) -> Episode
   proved require identical(@trunks.links, scenario.mesh.links)
   claim action is :attempt(call) | :release(call) and result.call == call
   claim changes_only(result.call, old self, self)
+  claim adds_up(scenario.mesh.links, result.events)
 
   // A call is routed between its own two switches, and holds the path that its events show.
   claim if action is :attempt(call) {
@@ -129,6 +131,7 @@ fn Simulation.attempt(edit self, scenario: Scenario, call: Id<Call>) -> Episode 
 
   Call { origin, destination, .. } = scenario.calls.at(call)
   attempt = signaling.set_up(scenario.mesh, edit @trunks, origin, destination)
+  proof counting.finished_setup_adds_up(attempt.trace.setting, attempt.trace.events)
   holding = attempt.holding
     else return Episode { call, events: attempt.trace.events, outcome: :refused }
   @calls_up[call] = holding

@@ -1,11 +1,12 @@
 // Counts what each link was offered and what became of it, for the table after the diagram.
 import idmap { Id }
 import unicode
-import ./mesh { Link }
-import ./scenario { Scenario }
+import ./counting { adds_up, connects, crankbacks, setups, times_full }
+import ./mesh { Link, Mesh }
 import ./simulation { Episode, Simulation }
+import ./trace { Event }
+import ./trunks { capacity_in }
 
-// A call that's offered to a link finds it full, is cranked back over it, or is carried by it.
 data LinkUsage {
   offered: Int = 0,
   full: Int = 0,
@@ -14,20 +15,61 @@ data LinkUsage {
   peak: Int = 0,  // counts circuits that a setup seized and then gave back
 }
 
-pub type Usage { links: Map<Id<Link>, LinkUsage>, connected: Int = 0, refused: Int = 0 }
+pub type Usage {
+  pub readonly mesh: read Mesh,
+  links: Map<Id<Link>, LinkUsage>,
+  connected: Int = 0,
+  refused: Int = 0,
+}
+  // A call that's offered to a link finds it full, is cranked back over it, or is carried by it.
+  claim every _, usage in @links {
+    usage.offered == usage.full + usage.cranked_back + usage.carried
+  }
+  claim every link, usage in @links { 0 <= usage.peak <= capacity_in(@mesh.links, link) }
 
-pub fn Usage.new(scenario: Scenario) -> Usage {
-  Usage { links: Map.of(scenario.mesh.links.ids(), link => (link, LinkUsage {})) }
+// Each of the link's counts has gone up by its own events. The peak is the highest that they show,
+// if that's higher than it was.
+spec fn has_counted(events: [Event], link: Id<Link>, before: LinkUsage, after: LinkUsage) -> Bool {
+  after.offered == before.offered + setups(events, link) + times_full(events, link)
+    and after.full == before.full + times_full(events, link)
+    and after.cranked_back == before.cranked_back + crankbacks(events, link)
+    and after.carried == before.carried + connects(events, link)
+    and after.peak == highest(events, link, before.peak)
+}
+
+spec fn highest(events: [Event], link: Id<Link>, at_first: Int) -> Int {
+  last = events.last() else return at_first
+  so_far = highest(events[..events.size - 1], link, at_first)
+  if last is :setup(hop, seized) and hop.link == link { max(so_far, seized) } else { so_far }
+}
+
+pub fn Usage.new(mesh: Mesh) -> Usage {
+  claim every link: Id<Link> {
+    result.links.get(link) == if mesh.links.has(link) { some(LinkUsage {}) } else { none }
+  }
+
+  Usage { mesh, links: Map.of(mesh.links.ids(), link => (link, LinkUsage {})) }
 }
 
 pub fn Usage.add(edit self, episode: Episode) {
+  proved require adds_up(@mesh.links, episode.events)
+  claim every link, before in old @links {
+    @links.get(link) is some(after) and has_counted(episode.events, link, before, after)
+  }
+
   match episode.outcome {
     :connected(_) => @connected += 1
     :refused => @refused += 1
     :released | :nothing_to_release => {}
   }
 
-  for event in episode.events {
+  for at, event in episode.events {
+    invariant every link: Id<Link> { @links.has(link) == (old @links).has(link) }
+    invariant every link, usage in @links {
+      has_counted(episode.events[..at], link, (old @links)[link], usage)
+        and 0 <= usage.peak <= capacity_in(@mesh.links, link)
+    }
+
     match event {
       :setup(hop, seized) => {
         edit link = @links[hop.link]
@@ -46,14 +88,14 @@ pub fn Usage.add(edit self, episode: Episode) {
   }
 }
 
-pub fn Usage.table(self, scenario: Scenario, simulation: Simulation) -> Text {
+pub fn Usage.table(self, simulation: Simulation) -> Text {
   var rows: List<List<Text>> = [
     ["Link", "Capacity", "Offered", "Full", "Cranked back", "Carried", "Peak", "Busy at end"],
   ]
 
   for link, usage in @links {
     numbers: [Int; 7] = [
-      scenario.mesh.links.at(link).capacity,
+      @mesh.links.at(link).capacity,
       usage.offered,
       usage.full,
       usage.cranked_back,
@@ -62,7 +104,7 @@ pub fn Usage.table(self, scenario: Scenario, simulation: Simulation) -> Text {
       simulation.trunks.seized(link),
     ]
 
-    rows.push([scenario.mesh.link_name(link)] + numbers.map(number => "{number}"))
+    rows.push([@mesh.link_name(link)] + numbers.map(number => "{number}"))
   }
 
   unicode.format_table(rows, [:left, :right, :right, :right, :right, :right, :right, :right])

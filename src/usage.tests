@@ -1,8 +1,10 @@
+import ./scenario
+
 fn usage_after(lines: [Str]) -> Text {
   parsed = scenario.parse(lines.join("\n"))
-  var simulation = Simulation.new(parsed), usage = Usage.new(parsed)
+  var simulation = Simulation.new(parsed), usage = Usage.new(parsed.mesh)
   for action in parsed.script { usage.add(simulation.play(parsed, action)) }
-  usage.table(parsed, simulation) + usage.totals()
+  usage.table(simulation) + usage.totals()
 }
 
 test "each offer is counted by what became of it, and an unused link has a row too" {
