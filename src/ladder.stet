@@ -6,7 +6,7 @@ import ./mesh { Link, Mesh, Switch }
 import ./scenario { Call }
 import ./simulation { Episode }
 import ./trace { Event }
-import ./trunks { Hop }
+import ./trunks { Hop, capacity_in }
 
 const label_width = 11
 const min_column_width = 7
@@ -72,6 +72,11 @@ pub fn Ladder.draw<E>(self, call: Call, episode: Episode, print: fn(Str) fails E
 }
 
 fn Ladder.event_row(self, event: Event) -> Text {
+  // The numbers that students read are the event's count and its own link's capacity.
+  claim if event is :setup(hop, seized) | :crankback(hop, seized) | :release(hop, seized) {
+    result.ends_with(", {seized} of {capacity_in(@mesh.links, hop.link)} busy")
+  }
+
   match event {
     :setup(hop, seized) => @arrow(:setup, hop, "seizes {@load(hop.link, seized)}")
     :crankback(hop, seized) => @arrow(:crankback, hop, "frees {@load(hop.link, seized)}")

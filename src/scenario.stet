@@ -12,6 +12,7 @@ pub type Scenario {
   pub readonly script: List<Action> = [],
   unreleased: Map<Text, Id<Call>> = Map(),
 }
+  claim every name, id in @unreleased { @calls.get(id) is some(call) and call.name == name }
 
 pub data InvalidLine { number: Int, message: Text }
 data Mistake { message: Text }
@@ -74,6 +75,13 @@ fn parse_capacity(word: Str) -> Capacity {
 }
 
 fn Scenario.add_call(edit self, name: Str, from: Str, to: Str) {
+  // From here on, the name means this new call.
+  claim if succeeds {
+    @unreleased.get(name) is some(id)
+      and not (old @calls).has(id)
+      and @script == old @script + [Action.attempt(id)]
+  }
+
   origin = @mesh.find_switch(from)
   destination = @mesh.find_switch(to)
   if origin == destination {
@@ -90,6 +98,12 @@ fn Scenario.add_call(edit self, name: Str, from: Str, to: Str) {
 }
 
 fn Scenario.add_release(edit self, name: Str) {
+  // The line releases the call that has this name, which can't then be released again.
+  claim succeeds == (old @unreleased).has(name)
+  claim if (old @unreleased).get(name) is some(id) {
+    @script == old @script + [Action.release(id)] and not @unreleased.has(name)
+  }
+
   call = @unreleased.swap_remove(name)
     else fail Mistake { message: "call {name} hasn't been attempted, or is already released" }
 
