@@ -68,6 +68,20 @@ test "a missing file or a wrong command line exits with 2" with scenarios {
   })
 }
 
+test "a file that isn't UTF-8 exits with 2, and nothing is drawn" with scenarios {
+  with_file("", () => {
+    write_file("in", concat(["switch Saint-", [0xc9], "tienne"]))
+    expect run_command("in")
+      == CommandResult { exit_code: 2, stderr: "crankback: \"in\": it isn't UTF-8 text\n" }
+  })
+}
+
+test "the largest capacity can be used and shown" with scenarios {
+  with_file(one_call.replace("A B 1", "A B 9223372036854775807"), () => {
+    expect run_command("in").stdout.contains("seizes A-B, 1 of 9223372036854775807 busy\n")
+  })
+}
+
 test "a reader that goes away ends the tool with 141" with scenarios {
   with_file(one_call, () => {
     process = start_command("in")

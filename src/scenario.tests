@@ -75,3 +75,15 @@ test "a script's calls and releases have to pair up" {
     == "call x hasn't been attempted, or is already released"
   expect mistake_in(call + "switch C") == "switches, links and routes go before the first call"
 }
+
+test "a link or a route can't come after the first call either" {
+  late = each("link A C 1", "route A to B via B")
+  expect mistake_in("switch C\ncall x from A to B\n{late}")
+    == "switches, links and routes go before the first call"
+}
+
+test "names that differ only in case are different names" {
+  expect mistake_in("switch a\ncall x from a to A\ncall X from A to a") == "nothing"
+  expect mistake_in("call x from A to B\nrelease X")
+    == "call X hasn't been attempted, or is already released"
+}
