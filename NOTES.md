@@ -19,6 +19,10 @@
 5. A call is refused only when its originating switch has run out of routes, and then holds nothing.
 6. A release frees exactly the circuits that its call held, so once every call is released, all
    links are idle.
+7. A setup only follows its switches' listed routes, in their order, and it ends.
+8. The diagram is true: a link that it calls full has no free circuit, and each busy count is the
+   number of circuits then seized.
+9. In the table, Offered is Full plus Cranked back plus Carried, and Peak is within Capacity.
 
 ## Other rules
 - The whole file is checked before anything is drawn, and the first mistake is reported by its line.

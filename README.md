@@ -42,19 +42,57 @@ or was **carried** by it. **Peak** is the most circuits seized at once, includin
 that later cranked back.
 
 ## What's proved
-For every mesh and script:
+These hold for every mesh and script, of the messages that the diagram is drawn from and the counts
+that fill the table.
+
+**Circuits**
 - A link never has more circuits seized than its capacity.
+- A link is shown as full only when other calls hold all of its circuits.
+- The row of a setup, a crankback or a release ends as in "1 of 2 busy", with the circuits that are
+  then really seized on its link, and that link's capacity.
+
+**Setups**
+- Each hop is one of its sender's routes to the destination, over a link that joins the two
+  switches.
+- A switch offers the call to the first of its routes whose link hasn't refused the call and whose
+  neighbor isn't in the path. Any reason that's given for a skip, or for having no route left, is
+  true.
 - Within one setup, a link that was full or was cranked back over is never offered the call again.
 - No switch appears twice in a call's path, and a connected call's path runs unbroken from its
-  origin to its destination.
-- A crankback returns to the switch that sent the setup, over the same link.
-- A call is refused only when each of its originating switch's routes to a neighbor has refused it,
-  and then it keeps no circuit.
-- A release frees exactly the circuits that its call held, and other calls keep theirs. When no call
-  is up, all links are idle.
+  origin to its destination. A connect comes back over each hop of it, in order.
+- A transit switch cranks back when it meets a full link or runs out of routes, and only then. The
+  crankback returns to the switch that sent the setup, over the same link.
+- A call is refused only when each of its originating switch's routes has refused it, and then it
+  keeps no circuit. It's never refused if one of those routes has a free circuit straight to the
+  destination.
+- A setup never goes on forever, and it leaves other calls' circuits alone.
+
+**Releases**
+- A `release` line is matched to a call of that name.
+- A release frees exactly the circuits that its call held, and other calls keep theirs. There's one
+  message for each hop of that call's path, from the origin on. Releasing a refused call frees
+  nothing.
+- When no call is up, all links are idle.
+
+**The table**
+- Each link's Offered, Full, Cranked back and Carried count that link's own events, and its Peak is
+  the highest count that a setup showed for it.
+- Offered is Full plus Cranked back plus Carried, and Peak is within Capacity.
+
+## What's checked at run time
+The program isn't proved never to panic. It checks as it goes that a call isn't attempted while it's
+up, that each switch, link and call that it looks up exists, and that no count overflows. No file is
+known to fail those checks.
 
 ## What's only tested
-- That routes are tried in order, that a setup ends, and that it cranks back only when it should.
-  The diagram's messages are compared with a simple model's on random meshes.
-- Reading the file, and matching a `release` line to its call.
-- The connect and release messages, the drawing, the table and the pager.
+The proofs start from the mesh and script as they were read, and stop at the messages and counts.
+- Reading the file: that the mesh and the script are the ones that it describes, and its mistakes.
+- That each line of the script is played once, in order, and then drawn and counted.
+- The drawing, apart from the busy counts: the arrows, marks and names, and that each skip gets a
+  row.
+- That each count is printed in its own column, the Busy at end column, and the lines under the
+  table.
+- The pager and the exit codes.
+
+On random meshes, every row of the diagram and every cell of the table is compared with a simple
+model's, which shares no code with the program.
