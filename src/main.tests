@@ -59,6 +59,15 @@ test "a mistake anywhere in the file is reported before anything is drawn" with 
   })
 }
 
+test "a file whose lines end with CR alone isn't taken for one long comment" with scenarios {
+  with_file("# A mesh\n{one_call}".replace("\n", "\r"), () => {
+    expect run_command("in") == CommandResult {
+      exit_code: 1,
+      stderr: "crankback: line 1: this line has a line break that isn't LF or CR LF\n",
+    }
+  })
+}
+
 test "a missing file or a wrong command line exits with 2" with scenarios {
   with_file("", () => {
     expect run_command("x")
