@@ -33,6 +33,36 @@ test "a file has a mesh and a script, with comments and blank lines" {
   expect scenario.describe_script() == ["x A>C", "end of call 0"]
 }
 
+// All that Unicode counts as the end of a line.
+table Ending          | text: Str {
+  lf                  | "\n"
+  cr_lf               | "\r\n"
+  cr                  | "\r"
+  vertical_tab        | "\u{b}"
+  form_feed           | "\u{c}"
+  next_line           | "\u{85}"
+  line_separator      | "\u{2028}"
+  paragraph_separator | "\u{2029}"
+}
+
+data WrittenLine { has_comment: Bool, ending: Ending }
+
+test "each line that an editor shows is read, or else it's reported" (lines: List<WrittenLine>) {
+  var file = ""
+  for at, line in lines {
+    file.add("switch S{at}{if line.has_comment { " # a comment" } else { "" }}{line.ending.text}")
+  }
+
+  file.add("switch S{lines.size}")
+  if lines.find_where(line => line.ending is not :lf | :cr_lf) is some(at) {
+    expect parse(file) fails InvalidLine { number, .. } and number == at + 1
+  } else {
+    mesh = parse(file).mesh
+    expect mesh.switches.by_id.ids().map(switch => "{mesh.switch_name(switch)}")
+      == List.filled_by(lines.size + 1, at => "S{at}")
+  }
+}
+
 test "a name that's used again after its release means the new call" {
   scenario = parse(pair + "call x from A to B\nrelease x\ncall x from B to A\nrelease x")
   expect scenario.describe_script() == ["x A>B", "end of call 0", "x B>A", "end of call 1"]
