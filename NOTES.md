@@ -40,3 +40,5 @@
 - Two switches have at most one link. A switch can't link, route or call to itself, and a `route`
   line names each neighbor at most once.
 - The file is UTF-8. Names are case-sensitive, and can't hold control characters.
+- Lines end with LF or CR LF. Any other line break partway through a line is a mistake, even in a
+  comment.

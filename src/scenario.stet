@@ -28,8 +28,7 @@ table Keyword | form: Str                                | describes_mesh: Bool 
 pub fn parse(text: Str) -> Scenario {
   var scenario = Scenario {}
   for index, line in text.trim_prefix("\u{feff}").lines() {
-    (content, _comment) = line.cut('#')
-    scenario.add_line(content.words().list()) catch e {
+    scenario.add_line(words_of(line)) catch e {
       message = match e {
         Mistake(mistake) => mistake.message
         MeshError(problem) => problem.message()
@@ -40,6 +39,21 @@ pub fn parse(text: Str) -> Scenario {
   }
 
   scenario
+}
+
+// Leaves out the line's comment.
+fn words_of(line: Str) -> List<Str> {
+  // An editor may show this as several lines, and a comment on the first would swallow the rest.
+  if line.trim().chars.any(c => is_line_break(c)) {
+    fail Mistake { message: "this line has a line break that isn't LF or CR LF" }
+  }
+
+  (content, _comment) = line.cut('#')
+  content.words().list()
+}
+
+fn is_line_break(c: Char) -> Bool {
+  c is '\n' | '\r' | '\u{b}' | '\u{c}' | '\u{85}' | '\u{2028}' | '\u{2029}'
 }
 
 fn Scenario.add_line(edit self, words: [Str]) {

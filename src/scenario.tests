@@ -63,6 +63,11 @@ test "each line that an editor shows is read, or else it's reported" (lines: Lis
   }
 }
 
+test "a CR or a form feed at either end of a line hides nothing, so it's allowed" {
+  scenario = parse("switch A # a comment\r\r\n\u{c}\n\rswitch B\r")
+  expect scenario.mesh.switches.by_id.size() == 2
+}
+
 test "a name that's used again after its release means the new call" {
   scenario = parse(pair + "call x from A to B\nrelease x\ncall x from B to A\nrelease x")
   expect scenario.describe_script() == ["x A>B", "end of call 0", "x B>A", "end of call 1"]
