@@ -22,3 +22,16 @@ test "each offer is counted by what became of it, and an unused link has a row t
     3 calls: 2 connected, 1 refused.
     """
 }
+
+test "hyphens in the switches' names don't give two links one name" {
+  expect usage_after([
+    "switch North North-East East-Hub Hub",
+    "link North East-Hub 1\nlink North-East Hub 2\nlink North Hub 3",
+  ]) == """
+    Link              Capacity  Offered  Full  Cranked back  Carried  Peak  Busy at end
+    North - East-Hub         1        0     0             0        0     0            0
+    North-East - Hub         2        0     0             0        0     0            0
+    North-Hub                3        0     0             0        0     0            0
+    0 calls: 0 connected, 0 refused.
+    """
+}
