@@ -43,3 +43,24 @@ test "routes go to another switch, through different neighbors, and are listed o
   mesh.add_routes("B", "C", ["A"])
   expect mesh.add_routes("B", "C", ["A"]) fails :repeated_routes("B", "C")
 }
+
+// Every name of up to four characters, each of which is either the mark or a letter.
+fn names_with(mark: Char) -> List<Text> {
+  var names: List<Text> = [""]
+  for _ in 0..4 {
+    names = [""] + names.map(name => "{name}é") + names.map(name => "{name}{mark}")
+  }
+
+  names.filter(name => not name.is_empty())
+}
+
+test "different links have different names, whatever their switches are called" {
+  names = names_with(Char(u8(each(0x21..=0x7e))))
+  var mesh = Mesh.new()
+  for at, name in names {
+    mesh.add_switch(name)
+    for earlier in names[..at] { mesh.add_link(earlier, name, 1) }
+  }
+
+  expect Set.of(mesh.links.ids().map(link => mesh.link_name(link))).size == 30 * 29 / 2
+}
