@@ -39,6 +39,8 @@
 - Calls that the script never releases stay up, and are named under the table.
 - Two switches have at most one link. A switch can't link, route or call to itself, and a `route`
   line names each neighbor at most once.
+- A link is shown as `A-B`, or as `A - B-C` if either switch's name has a hyphen, so that no two
+  links have the same name.
 - The file is UTF-8. Names are case-sensitive, and can't hold control characters.
 - Lines end with LF or CR LF. Any other line break partway through a line is a mistake, even in a
   comment.

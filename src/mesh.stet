@@ -115,7 +115,9 @@ pub fn Mesh.routes(self, at: Id<Switch>, destination: Id<Switch>) -> [Route] {
 
 pub fn Mesh.switch_name(self, switch: Id<Switch>) -> Str { @switches.name_of(switch) }
 
+// A switch's name can have a hyphen but not a space, so spaces show which hyphen is the link's.
 pub fn Mesh.link_name(self, link: Id<Link>) -> Text {
   (a, b) = @links.at(link).ends
-  "{@switch_name(a)}-{@switch_name(b)}"
+  (first, second) = (@switch_name(a), @switch_name(b))
+  if first.has('-') or second.has('-') { "{first} - {second}" } else { "{first}-{second}" }
 }
