@@ -89,11 +89,11 @@ pub fn Mesh.add_routes(edit self, from: Str, to: Str, choices: [Str]) {
   if at == destination { fail MeshError.route_to_itself(from) }
   if @switches.at(at).routes.has(destination) { fail MeshError.repeated_routes(from, to) }
 
-  var routes = List<Route>()
+  var routes = List<Route>(), listed = Set<Id<Switch>>()
   for choice in choices {
     next = @find_switch(choice)
     link = @neighbors.get(at, next) else fail MeshError.no_link(from, choice)
-    if routes.any(route => route.next == next) { fail MeshError.repeated_choice(choice) }
+    if not listed.add(next) { fail MeshError.repeated_choice(choice) }
     routes.push(Route { next, link })
   }
 
