@@ -43,6 +43,8 @@ pub spec fn keeps_calls(before: Trunks, after: Trunks, except: Id<Holding>?) -> 
 pub fn Trunks.new(take links: IdMap<Link>) -> Trunks { Trunks { links } }
 
 pub fn Trunks.seized(self, link: Id<Link>) -> Int {
+  // Other claims count a link's circuits with this, so it has to be the number that calls hold.
+  claim result == @holdings.values.sum(holding => uses(holding.path, link))
   claim if @links.has(link) { 0 <= result <= @links.at(link).capacity }
 
   // Once every call is released, all links are idle.
