@@ -6,10 +6,19 @@
    moves on to its next choice when a crankback comes to it, or when it has to skip a route. The
    originating switch has nowhere to crank back to, so it tries its next choice. A call can
    therefore be refused although a transit switch's second choice was free. Many real networks try
-   every local route first, which would connect more calls and show fewer crankbacks.
+   every local route first, which would connect more calls and show fewer crankbacks. On small
+   random meshes, about 7 in 100 of the calls that are refused here would have connected.
 2. **Which links have refused a call?** Here it's a link that was full, and also a link that a
    crankback came back over, in either direction. So each link is offered a call at most once. If
-   only full links counted, one refused call in a dense mesh could walk every possible path.
+   only full links counted, one refused call in a dense mesh could walk every possible path. The cost
+   is that the diagram can say "B-C has refused" of a link with free circuits, and that about 1 in
+   800 refused calls would have connected by crossing such a link again. With the other answer to
+   question 1, this one would change no call from refused to connected.
+3. **Should names that look alike be the same name?** Here names are compared character by
+   character, and only ASCII spaces and tabs separate words. So a no-break space that's pasted after
+   `B` is part of its name, and a later line is told that no switch named B is listed. An é that's
+   typed in two ways makes two names. Splitting at every kind of space would forgive the first, but
+   would stop a teacher from writing New York as one name, with a no-break space.
 
 ## Rules that must always hold
 1. A link never has more circuits seized than its capacity.

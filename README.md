@@ -7,9 +7,11 @@ pager: a ladder diagram of every message, and then a table of link usage.
     stet build
     tmp/main examples/five-cities.txt                # pages it with $PAGER, or less
     tmp/main examples/five-cities.txt > ladder.txt   # saves it
+    PAGER='less -S' tmp/main wide-mesh.txt           # scrolls sideways, so that rows don't wrap
 
 It exits with 1 for a mistake in the file, with 2 if the file can't be read or the command line is
-wrong, and with 3 if the diagram couldn't be shown.
+wrong, and with 3 if the diagram couldn't be shown. If its output goes to a pipe whose reader stops
+early, it exits with 141, and prints no message.
 
 ## The file
 
@@ -68,7 +70,8 @@ that fill the table.
 - A setup never goes on forever, and it leaves other calls' circuits alone.
 
 **Releases**
-- A `release` line is matched to a call of that name.
+- The name that's read from a `release` line is matched to a call of that name. Reading that name
+  from the line is only tested.
 - A release frees exactly the circuits that its call held, and other calls keep theirs. There's one
   message for each hop of that call's path, from the origin on. Releasing a refused call frees
   nothing.
@@ -80,19 +83,21 @@ that fill the table.
 - Offered is Full plus Cranked back plus Carried, and Peak is within Capacity.
 
 ## What's checked at run time
-The program isn't proved never to panic. It checks as it goes that a call isn't attempted while it's
-up, that each switch, link and call that it looks up exists, and that no count overflows. No file is
-known to fail those checks.
+The program isn't proved never to panic. The proofs say nothing of a run that does. It checks as it
+goes that a call isn't attempted while it's up, that each switch, link and call that it looks up
+exists, that each arrow fits its row, and that no count overflows. No file is known to fail those
+checks.
 
 ## What's only tested
 The proofs start from the mesh and script as they were read, and stop at the messages and counts.
 - Reading the file: that the mesh and the script are the ones that it describes, and its mistakes.
 - That each line of the script is played once, in order, and then drawn and counted.
-- The drawing, apart from the busy counts: the arrows, marks and names, and that each skip gets a
-  row.
+- The drawing, apart from the busy counts: the arrows, marks and names, that no two links have the
+  same name, and that each skip gets a row.
 - That each count is printed in its own column, the Busy at end column, and the lines under the
   table.
 - The pager and the exit codes.
 
 On random meshes, every row of the diagram and every cell of the table is compared with a simple
-model's, which shares no code with the program.
+model's, which shares no code with the program. `slow/hub.py tmp/main` times a very large mesh, and
+isn't run with the other tests.
