@@ -43,14 +43,18 @@ pub spec fn keeps_calls(before: Trunks, after: Trunks, except: Id<Holding>?) -> 
 pub fn Trunks.new(take links: IdMap<Link>) -> Trunks { Trunks { links } }
 
 pub fn Trunks.seized(self, link: Id<Link>) -> Int {
-  // Other claims count a link's circuits with this, so it has to be the number that calls hold.
-  claim result == @holdings.values.sum(holding => uses(holding.path, link))
   claim if @links.has(link) { 0 <= result <= @links.at(link).capacity }
 
   // Once every call is released, all links are idle.
   claim if @holdings.size() == 0 { result == 0 }
 
   @counts.get(link) else 0
+}
+
+// Other claims count a link's circuits with `seized`, so it has to be the number that calls hold.
+// This isn't among that function's own claims, where it would slow the proof of `set_up`.
+pub proof fn seized_is_what_calls_hold(trunks: Trunks, link: Id<Link>) {
+  claim trunks.seized(link) == trunks.holdings.values.sum(holding => uses(holding.path, link))
 }
 
 pub fn Trunks.path(self, holding: Id<Holding>) -> [Hop] { @holdings.at(holding).path }
