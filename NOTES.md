@@ -10,9 +10,9 @@
    random meshes, about 7 in 100 of the calls that are refused here would have connected.
 2. **Which links have refused a call?** Here it's a link that was full, and also a link that a
    crankback came back over, in either direction. So each link is offered a call at most once. If
-   only full links counted, one refused call in a dense mesh could walk every possible path. The cost
-   is that the diagram can say "B-C has refused" of a link with free circuits, and that about 1 in
-   800 refused calls would have connected by crossing such a link again. With the other answer to
+   only full links counted, one refused call in a dense mesh could walk every possible path. The
+   cost is that the diagram can say "B-C has refused" of a link with free circuits, and that about 1
+   in 800 refused calls would have connected by crossing such a link again. With the other answer to
    question 1, this one would change no call from refused to connected.
 3. **Should names that look alike be the same name?** Here names are compared character by
    character, and only ASCII spaces and tabs separate words. So a no-break space that's pasted after
