@@ -1,13 +1,19 @@
 // Reads the teacher's file: a mesh, and then a script of calls and releases.
 import idmap { Id, IdMap }
 import ./mesh { Capacity, Mesh, MeshError, Switch }
+import ./traffic { Amount, Demand, Erlangs, Traffic, TrafficError, max_erlangs }
 
+pub const max_seed = 2_147_483_646
+
+pub type Seed = Int where 1 <= it <= max_seed
 pub data Call { name: Text, origin: Id<Switch>, destination: Id<Switch> }
 pub type Action = attempt(Id<Call>) | release(Id<Call>)
 
 // Each call is attempted once, and released at most once after that.
 pub type Scenario {
   pub readonly mesh: Mesh = Mesh.new(),
+  pub readonly traffic: Traffic = Traffic.new(),
+  pub readonly seed: Seed? = none,
   pub readonly calls: IdMap<Call> = IdMap.new(),
   pub readonly script: List<Action> = [],
   unreleased: Map<Text, Id<Call>> = Map(),
@@ -21,6 +27,8 @@ table Keyword | form: Str                                | describes_mesh: Bool 
   switch      | "switch NAME..."                         | true
   link        | "link SWITCH SWITCH CIRCUITS"            | true
   route       | "route SWITCH to SWITCH via NEIGHBOR..." | true
+  traffic     | "traffic SWITCH to SWITCH ERLANGS"       | true
+  seed        | "seed NUMBER"                            | true
   call        | "call NAME from SWITCH to SWITCH"        | false
   release     | "release NAME"                           | false
 }
@@ -32,6 +40,7 @@ pub fn parse(text: Str) -> Scenario {
       message = match e {
         Mistake(mistake) => mistake.message
         MeshError(problem) => problem.message()
+        TrafficError(problem) => problem.message()
       }
 
       fail InvalidLine { number: index + 1, message }
@@ -65,18 +74,30 @@ fn Scenario.add_line(edit self, words: [Str]) {
   }
 
   keyword = Keyword.from_name(first) else fail Mistake {
-    message: "expected switch, link, route, call or release, but found {first}",
+    message: "expected switch, link, route, traffic, seed, call or release, but found {first}",
   }
 
   // Otherwise a link would seem to appear partway through the script, but be there all along.
   if keyword.describes_mesh and not @script.is_empty() {
-    fail Mistake { message: "switches, links and routes go before the first call" }
+    late = if keyword is :traffic | :seed {
+      "traffic and the seed"
+    } else {
+      "switches, links and routes"
+    }
+
+    fail Mistake { message: "{late} go before the first call" }
   }
 
   match (keyword, words[1..]) {
     (:switch, [_, ..]) => for name in words[1..] { @mesh.add_switch(name) }
     (:link, [a, b, circuits]) => @mesh.add_link(a, b, parse_capacity(circuits))
     (:route, [from, "to", to, "via", _, ..]) => @mesh.add_routes(from, to, words[5..])
+    (:traffic, [from, "to", to, amount]) => @traffic.add(Demand {
+      origin: @mesh.find_switch(from),
+      destination: @mesh.find_switch(to),
+      amount: parse_amount(amount),
+    })
+    (:seed, [number]) => @set_seed(number)
     (:call, [name, "from", from, "to", to]) => @add_call(name, from, to)
     (:release, [name]) => @add_release(name)
     else => fail Mistake { message: "expected {keyword.form}" }
@@ -86,6 +107,30 @@ fn Scenario.add_line(edit self, words: [Str]) {
 fn parse_capacity(word: Str) -> Capacity {
   if word.to_int() is some(number) and Capacity.of(number) is some(capacity) { return capacity }
   fail Mistake { message: "expected from 0 to {Int.max_value()} circuits, but found {word}" }
+}
+
+fn parse_amount(word: Str) -> Amount {
+  (whole, after_point) = word.cut('.')
+  places = after_point else "00"
+  if not whole.is_empty()
+      and 1 <= places.size <= 2
+      and "{whole}{places.pad_end(2, '0')}".parse_digits(10) is some(hundredths)
+      and Amount.of(Erlangs.units(hundredths)) is some(amount) {
+    return amount
+  }
+
+  fail Mistake {
+    message: "expected from 0.01 to {max_erlangs} erlangs, as in 3 or 2.75, but found {word}",
+  }
+}
+
+fn Scenario.set_seed(edit self, word: Str) {
+  if @seed is not none { fail Mistake { message: "the seed is already given" } }
+  if word.parse_digits(10) is some(number) and Seed.of(number) is some(seed) {
+    @seed = seed
+  } else {
+    fail Mistake { message: "expected a seed from 1 to {max_seed}, but found {word}" }
+  }
 }
 
 fn Scenario.add_call(edit self, name: Str, from: Str, to: Str) {

@@ -74,10 +74,13 @@ test "a name that's used again after its release means the new call" {
 }
 
 test "a line of the wrong shape is shown the right one" {
-  expect mistake_in("trunk A B") == "expected switch, link, route, call or release, but found trunk"
+  expect mistake_in("trunk A B")
+    == "expected switch, link, route, traffic, seed, call or release, but found trunk"
   expect mistake_in("switch") == "expected switch NAME..."
   expect mistake_in("link A B") == "expected link SWITCH SWITCH CIRCUITS"
   expect mistake_in("route A to B via") == "expected route SWITCH to SWITCH via NEIGHBOR..."
+  expect mistake_in("traffic A B 1") == "expected traffic SWITCH to SWITCH ERLANGS"
+  expect mistake_in("seed") == "expected seed NUMBER"
   expect mistake_in("call x A B") == "expected call NAME from SWITCH to SWITCH"
   expect mistake_in("release x y") == "expected release NAME"
   expect mistake_in("switch \u{1b}[2J") == "this line has a control character"
@@ -121,4 +124,70 @@ test "names that differ only in case are different names" {
   expect mistake_in("switch a\ncall x from a to A\ncall X from A to a") == "nothing"
   expect mistake_in("call x from A to B\nrelease X")
     == "call X hasn't been attempted, or is already released"
+}
+
+test "an amount is read exactly" {
+  (word, hundredths) = each(
+    ("3", 300),
+    ("2.5", 250),
+    ("2.05", 205),
+    ("0.01", 1),
+    ("000000000000000000000007.10", 710),
+    ("100000.00", 10_000_000),
+  )
+
+  expect parse(pair + "traffic A to B {word}").traffic.total.units == hundredths
+}
+
+test "an amount is digits with at most two places, and is above zero" {
+  word = each(
+    "0",
+    "0.00",
+    ".5",
+    "5.",
+    ".",
+    "1.234",
+    "1.230",
+    "1..",
+    "1.2.3",
+    "+1",
+    "-1",
+    "1.-5",
+    "1e2",
+    "1,5",
+    "1_0",
+    "1.é",
+    "٣",
+    "100000.01",
+    "92233720368547758.08",
+  )
+  expect mistake_in("traffic A to B {word}")
+    == "expected from 0.01 to 100000 erlangs, as in 3 or 2.75, but found {word}"
+}
+
+test "traffic goes between two listed switches, once in each direction" {
+  expect mistake_in("traffic A to B 1\ntraffic B to A 1") == "nothing"
+  expect mistake_in("traffic A to Z 1") == "no switch named Z is listed above this line"
+  expect mistake_in("traffic A to A 1") == "traffic can't go from a switch to itself"
+  expect mistake_in("traffic A to B 1\ntraffic A to B 2")
+    == "the traffic in this direction is already listed"
+}
+
+test "all the lines together may offer 100,000 erlangs" {
+  expect mistake_in("traffic A to B 99999.99\ntraffic B to A 0.01") == "nothing"
+  expect mistake_in("traffic A to B 99999.99\ntraffic B to A 0.02")
+    == "the traffic adds up to more than 100,000 erlangs"
+}
+
+test "a seed is digits alone, from 1 to 2147483646, and is given once" {
+  expect parse("seed 01").seed == 1 and parse("seed 2147483646").seed == 2_147_483_646
+  expect mistake_in("seed 1\nseed 1") == "the seed is already given"
+
+  word = each("0", "2147483647", "+7", "-7", "7.0", "1,000", "9223372036854775808")
+  expect mistake_in("seed {word}") == "expected a seed from 1 to 2147483646, but found {word}"
+}
+
+test "traffic and the seed belong to the mesh" {
+  late = each("traffic A to B 1", "seed 7")
+  expect mistake_in("call x from A to B\n{late}") == "traffic and the seed go before the first call"
 }
