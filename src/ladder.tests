@@ -6,7 +6,7 @@ fn drawn(lines: [Str]) -> Text {
   var simulation = Simulation.new(parsed), output = List<Text>()
   for action in parsed.script {
     episode = simulation.play(parsed, action)
-    ladder.draw(parsed.calls.at(episode.call), episode, line => output.push(line))
+    ladder.draw(parsed.call(episode.call), episode, line => output.push(line))
   }
 
   output.join("\n")

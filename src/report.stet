@@ -11,7 +11,7 @@ pub fn print_lines<E>(scenario: Scenario, print: fn(Str) fails E) {
   print(ladder.key)
   for action in scenario.script {
     episode = simulation.play(scenario, action)
-    diagram.draw(scenario.calls.at(episode.call), episode, print)
+    diagram.draw(scenario.call(episode.call), episode, print)
     print("")
     usage.add(episode)
   }
@@ -24,8 +24,10 @@ pub fn print_lines<E>(scenario: Scenario, print: fn(Str) fails E) {
 
 fn calls_left_up(scenario: Scenario, simulation: Simulation) -> Text {
   if simulation.calls_up.is_empty() { return "No call is still up, and all links are idle." }
-  names = simulation.calls_up.keys()
-    .sorted_by(call => scenario.calls.position_of(call))
-    .map(call => scenario.calls.at(call).name)
+  typed = simulation.calls_up.filter_map((call, _) => if call is :typed(id) { id } else { none })
+  var names =
+    typed.sorted_by(id => scenario.calls.position_of(id)).map(id => scenario.calls.at(id).name)
+  random_count = simulation.calls_up.size - typed.size
+  if random_count > 0 { names.push(random_count.with_noun("random call")) }
   "Still up: {names.join(", ")}"
 }

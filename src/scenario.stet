@@ -7,9 +7,14 @@ pub const max_seed = 2_147_483_646
 
 pub type Seed = Int where 1 <= it <= max_seed
 pub data Call { name: Text, origin: Id<Switch>, destination: Id<Switch> }
-pub type Action = attempt(Id<Call>) | release(Id<Call>)
 
-// Each call is attempted once, and released at most once after that.
+// `demand` is the position of the traffic line that the call came from.
+pub data RandomCall { number: Int, demand: Size }
+
+pub type CallId = typed(Id<Call>) | random(RandomCall)
+pub type Action = attempt(CallId) | release(CallId)
+
+// Each typed call is attempted once, and released at most once after that.
 pub type Scenario {
   pub readonly mesh: Mesh = Mesh.new(),
   pub readonly traffic: Traffic = Traffic.new(),
@@ -48,6 +53,25 @@ pub fn parse(text: Str) -> Scenario {
   }
 
   scenario
+}
+
+pub fn Scenario.call(self, call: CallId) -> Call {
+  claim match call {
+    :typed(id) => @calls.get(id) is some(typed) and result == typed
+    :random(random) => {
+      @traffic.demands.get(random.demand) is some(demand)
+        and result.origin == demand.origin
+        and result.destination == demand.destination
+    }
+  }
+
+  match call {
+    :typed(id) => @calls.at(id)
+    :random(random) => {
+      Demand { origin, destination, .. } = @traffic.demands[random.demand]
+      Call { name: "#{random.number}", origin, destination }
+    }
+  }
 }
 
 // Leaves out the line's comment.
@@ -138,7 +162,7 @@ fn Scenario.add_call(edit self, name: Str, from: Str, to: Str) {
   claim if succeeds {
     @unreleased.get(name) is some(id)
       and not (old @calls).has(id)
-      and @script == old @script + [Action.attempt(id)]
+      and @script == old @script + [Action.attempt(:typed(id))]
   }
 
   origin = @mesh.find_switch(from)
@@ -153,18 +177,18 @@ fn Scenario.add_call(edit self, name: Str, from: Str, to: Str) {
 
   call = @calls.add(Call { name, origin, destination })
   @unreleased[name] = call
-  @script.push(:attempt(call))
+  @script.push(:attempt(:typed(call)))
 }
 
 fn Scenario.add_release(edit self, name: Str) {
   // The line releases the call that has this name, which can't then be released again.
   claim succeeds == (old @unreleased).has(name)
   claim if (old @unreleased).get(name) is some(id) {
-    @script == old @script + [Action.release(id)] and not @unreleased.has(name)
+    @script == old @script + [Action.release(:typed(id))] and not @unreleased.has(name)
   }
 
   call = @unreleased.swap_remove(name)
     else fail Mistake { message: "call {name} hasn't been attempted, or is already released" }
 
-  @script.push(:release(call))
+  @script.push(:release(:typed(call)))
 }

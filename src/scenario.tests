@@ -3,10 +3,11 @@ const pair = "switch A B\nlink A B 2\n"
 fn Scenario.describe_script(self) -> List<Text> {
   @script.map(action => match action {
     :attempt(id) => {
-      call = @calls.at(id)
+      call = @call(id)
       "{call.name} {@mesh.switch_name(call.origin)}>{@mesh.switch_name(call.destination)}"
     }
-    :release(id) => "end of call {@calls.position_of(id)}"
+    :release(:typed(id)) => "end of call {@calls.position_of(id)}"
+    :release(:random(_)) => panic("a script only names typed calls")
   })
 }
 

@@ -1,9 +1,9 @@
-// Plays a scenario's script, one action at a time.
+// Attempts and releases calls, one at a time. Typed and random calls go through the same code.
 import idmap { Id }
 import ./counting { adds_up }
 import ./mesh { Link, Mesh, Route, listed_routes }
 import ./paths { end_of, has_no_link_twice, is_linked, is_simple_path }
-import ./scenario { Action, Call, Scenario }
+import ./scenario { Action, Call, CallId, Scenario }
 import ./signaling { is_release }
 import ./trace { Event, Setting, connected_path, keeps_rules, path_after, was_refused }
 import ./trunks { Holding, Hop, Trunks, capacity_in, uses }
@@ -11,12 +11,12 @@ import ./trunks { Holding, Hop, Trunks, capacity_in, uses }
 // A script can't know which calls will be refused, so releasing one of those isn't a mistake.
 pub type Outcome = connected(List<Hop>) | refused | released | nothing_to_release
 
-// All that one line of the script caused.
-pub data Episode { call: Id<Call>, events: List<Event>, outcome: Outcome }
+// All that one attempt or release caused.
+pub data Episode { call: CallId, events: List<Event>, outcome: Outcome }
 
 pub type Simulation {
   pub readonly trunks: Trunks,
-  pub readonly calls_up: Map<Id<Call>, Id<Holding>> = Map(),
+  pub readonly calls_up: Map<CallId, Id<Holding>> = Map(),
 }
   // No holding is left behind, so all links are idle once no call is up.
   claim @trunks.holdings.size() == @calls_up.size
@@ -32,14 +32,14 @@ pub type Simulation {
   }
 
 // The path that the call holds, which is empty unless it's up.
-pub spec fn path_of(simulation: Simulation, call: Id<Call>) -> [Hop] {
+pub spec fn path_of(simulation: Simulation, call: CallId) -> [Hop] {
   held = simulation.calls_up.get(call) else return []
   if simulation.trunks.holdings.has(held) { simulation.trunks.path(held) } else { [] }
 }
 
 // Every other call is as it was, and only the circuits of this one were seized or freed.
-pub spec fn changes_only(call: Id<Call>, before: Simulation, after: Simulation) -> Bool {
-  (every other: Id<Call> {
+pub spec fn changes_only(call: CallId, before: Simulation, after: Simulation) -> Bool {
+  (every other: CallId {
     if other != call {
       after.calls_up.has(other) == before.calls_up.has(other)
         and path_of(after, other) == path_of(before, other)
@@ -105,8 +105,7 @@ pub fn Simulation.play(edit self, scenario: Scenario, action: Action) -> Episode
 
   // A call is routed between its own two switches, and holds the path that its events show.
   claim if action is :attempt(call) {
-    scenario.calls.get(call) is some(details)
-      and is_attempt(setting_of(scenario.mesh, old @trunks, details), result)
+    is_attempt(setting_of(scenario.mesh, old @trunks, scenario.call(call)), result)
       and @calls_up.has(call) == (result.outcome is :connected(_))
       and path_of(self, call) == path_after(result.events)
   }
@@ -125,11 +124,11 @@ pub fn Simulation.play(edit self, scenario: Scenario, action: Action) -> Episode
   }
 }
 
-fn Simulation.attempt(edit self, scenario: Scenario, call: Id<Call>) -> Episode {
+fn Simulation.attempt(edit self, scenario: Scenario, call: CallId) -> Episode {
   require not @calls_up.has(call)
   proved require identical(@trunks.links, scenario.mesh.links)
 
-  Call { origin, destination, .. } = scenario.calls.at(call)
+  Call { origin, destination, .. } = scenario.call(call)
   attempt = signaling.set_up(scenario.mesh, edit @trunks, origin, destination)
   proof counting.finished_setup_adds_up(attempt.trace.setting, attempt.trace.events)
   holding = attempt.holding
@@ -138,7 +137,7 @@ fn Simulation.attempt(edit self, scenario: Scenario, call: Id<Call>) -> Episode 
   Episode { call, events: attempt.trace.events, outcome: :connected(@trunks.path(holding)) }
 }
 
-fn Simulation.release(edit self, call: Id<Call>) -> Episode {
+fn Simulation.release(edit self, call: CallId) -> Episode {
   holding = @calls_up.swap_remove(call)
     else return Episode { call, events: [], outcome: :nothing_to_release }
 

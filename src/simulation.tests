@@ -26,3 +26,20 @@ test "releasing a refused call doesn't free another call's circuit" {
   expect outcomes(["call x from A to B", "call y from B to A", "release y", "release x"])
     == ["connected 1", "refused 1", "nothing 1", "released 0"]
 }
+
+test "a random call competes for the same circuits as a typed one" {
+  parsed = scenario.parse(
+    "switch A B\nlink A B 1\nroute A to B via B\nroute B to A via A\ntraffic B to A 1\ncall x from A to B"
+  )
+
+  typed = CallId.typed(parsed.calls.id_at(0))
+  random = CallId.random(scenario.RandomCall { number: 1000, demand: 0 })
+  expect parsed.call(random).name == "#1000"
+
+  var simulation = Simulation.new(parsed)
+  expect simulation.play(parsed, :attempt(random)).outcome is :connected([hop])
+    and hop.from == parsed.mesh.find_switch("B")
+  expect simulation.play(parsed, :attempt(typed)).outcome == :refused
+  expect simulation.play(parsed, :release(random)).outcome == :released
+  expect simulation.trunks.seized(parsed.mesh.links.id_at(0)) == 0
+}
