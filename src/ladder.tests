@@ -4,7 +4,8 @@ fn drawn(lines: [Str]) -> Text {
   parsed = scenario.parse(lines.join("\n"))
   ladder = Ladder.new(parsed.mesh)
   var simulation = Simulation.new(parsed), output = List<Text>()
-  for action in parsed.script {
+  for step in parsed.script {
+    :action(action) = step else panic("these scripts only have calls and releases")
     episode = simulation.play(parsed, action)
     ladder.draw(parsed.call(episode.call), episode, line => output.push(line))
   }

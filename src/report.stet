@@ -1,25 +1,43 @@
 // The whole text that students scroll through.
 import ./ladder { Ladder }
+import ./random_calls { RandomCalls }
 import ./scenario { Scenario }
-import ./simulation { Simulation }
+import ./simulation { Episode, Simulation }
 import ./usage { Usage }
 
 // Plays the script as it prints, so that a long diagram is never held in memory.
 pub fn print_lines<E>(scenario: Scenario, print: fn(Str) fails E) {
   diagram = Ladder.new(scenario.mesh)
   var simulation = Simulation.new(scenario), usage = Usage.new(scenario.mesh)
+  var random = RandomCalls.new(scenario)
   print(ladder.key)
-  for action in scenario.script {
-    episode = simulation.play(scenario, action)
-    diagram.draw(scenario.call(episode.call), episode, print)
-    print("")
-    usage.add(episode)
+  for step in scenario.script {
+    match step {
+      :action(action) => {
+        episode = simulation.play(scenario, action)
+        draw(diagram, scenario, episode, print)
+        usage.add(episode)
+      }
+      :run(run) => {
+        last = random.attempts + run.attempts
+        while random.attempts < last {
+          episode = random.step(scenario, edit simulation)
+          if run.is_watched { draw(diagram, scenario, episode, print) }
+          usage.add(episode)
+        }
+      }
+    }
   }
 
   print("Link usage")
   print(usage.table(simulation))
   print(usage.totals())
   print(calls_left_up(scenario, simulation))
+}
+
+fn draw<E>(diagram: Ladder, scenario: Scenario, episode: Episode, print: fn(Str) fails E) {
+  diagram.draw(scenario.call(episode.call), episode, print)
+  print("")
 }
 
 fn calls_left_up(scenario: Scenario, simulation: Simulation) -> Text {

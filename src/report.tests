@@ -293,3 +293,26 @@ test "a damaged file is refused or played to its end" (position: u16, new_byte: 
   parsed = scenario.parse(file.utf8_lossy()) catch _ { return }
   expect report_lines(parsed).has("Link usage")
 }
+
+const triangle = "switch A B C\nlink A B 2\nlink B C 1\nlink A C 1\nroute A to C via B C\n"
+  + "route B to C via C\ntraffic A to C 2.5\ntraffic B to C 0.5\nseed 7\n"
+
+fn headings(script: Str) -> List<Text> {
+  report_lines(scenario.parse(triangle + script))
+    .filter(line => ["Call", "Release ", "Still up"].any(start => line.starts_with(start)))
+    .map(line => line.trim_suffix(" from A to C"))
+}
+
+test "a watch draws each attempt and release, and a run draws none" {
+  expect headings("watch 5") == [
+    "Call #1",
+    "Call #2",
+    "Call #3",
+    "Call #4",
+    "Release #1",
+    "Call #5",
+    "Still up: 2 random calls",
+  ]
+  expect headings("run 4\nwatch 1") == ["Release #1", "Call #5", "Still up: 2 random calls"]
+  expect headings("run 1\ncall x from A to C") == ["Call x", "Still up: x, 1 random call"]
+}

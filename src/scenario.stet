@@ -1,11 +1,13 @@
-// Reads the teacher's file: a mesh, and then a script of calls and releases.
+// Reads the teacher's file: a mesh, and then a script of calls, releases and runs.
 import idmap { Id, IdMap }
 import ./mesh { Capacity, Mesh, MeshError, Switch }
 import ./traffic { Amount, Demand, Erlangs, Traffic, TrafficError, max_erlangs }
 
 pub const max_seed = 2_147_483_646
+const max_run = 1_000_000
 
 pub type Seed = Int where 1 <= it <= max_seed
+pub type RunLength = Int where 1 <= it <= max_run
 pub data Call { name: Text, origin: Id<Switch>, destination: Id<Switch> }
 
 // `demand` is the position of the traffic line that the call came from.
@@ -14,13 +16,18 @@ pub data RandomCall { number: Int, demand: Size }
 pub type CallId = typed(Id<Call>) | random(RandomCall)
 pub type Action = attempt(CallId) | release(CallId)
 
+pub data Run { attempts: RunLength, is_watched: Bool }
+
+// One line of the script.
+pub type Step = action(Action) | run(Run)
+
 // Each typed call is attempted once, and released at most once after that.
 pub type Scenario {
   pub readonly mesh: Mesh = Mesh.new(),
   pub readonly traffic: Traffic = Traffic.new(),
   pub readonly seed: Seed? = none,
   pub readonly calls: IdMap<Call> = IdMap.new(),
-  pub readonly script: List<Action> = [],
+  pub readonly script: List<Step> = [],
   unreleased: Map<Text, Id<Call>> = Map(),
 }
   claim every name, id in @unreleased { @calls.get(id) is some(call) and call.name == name }
@@ -36,6 +43,8 @@ table Keyword | form: Str                                | describes_mesh: Bool 
   seed        | "seed NUMBER"                            | true
   call        | "call NAME from SWITCH to SWITCH"        | false
   release     | "release NAME"                           | false
+  run         | "run CALLS"                              | false
+  watch       | "watch CALLS"                            | false
 }
 
 pub fn parse(text: Str) -> Scenario {
@@ -98,18 +107,19 @@ fn Scenario.add_line(edit self, words: [Str]) {
   }
 
   keyword = Keyword.from_name(first) else fail Mistake {
-    message: "expected switch, link, route, traffic, seed, call or release, but found {first}",
+    message: "expected switch, link, route, traffic, seed, call, release, run or watch, "
+      + "but found {first}",
   }
 
   // Otherwise a link would seem to appear partway through the script, but be there all along.
-  if keyword.describes_mesh and not @script.is_empty() {
+  if keyword.describes_mesh and @script.first() is some(step) {
     late = if keyword is :traffic | :seed {
       "traffic and the seed"
     } else {
       "switches, links and routes"
     }
 
-    fail Mistake { message: "{late} go before the first call" }
+    fail Mistake { message: "{late} go before the first {step.keyword().name}" }
   }
 
   match (keyword, words[1..]) {
@@ -124,7 +134,16 @@ fn Scenario.add_line(edit self, words: [Str]) {
     (:seed, [number]) => @set_seed(number)
     (:call, [name, "from", from, "to", to]) => @add_call(name, from, to)
     (:release, [name]) => @add_release(name)
+    (:run | :watch, [count]) => @add_run(count, is_watched: keyword == :watch)
     else => fail Mistake { message: "expected {keyword.form}" }
+  }
+}
+
+fn Step.keyword(self) -> Keyword {
+  match self {
+    :action(:attempt(_)) => :call
+    :action(:release(_)) => :release
+    :run(run) => if run.is_watched { :watch } else { :run }
   }
 }
 
@@ -148,6 +167,14 @@ fn parse_amount(word: Str) -> Amount {
   }
 }
 
+fn parse_run_length(word: Str) -> RunLength {
+  if word.parse_digits(10) is some(number) and RunLength.of(number) is some(length) {
+    return length
+  }
+
+  fail Mistake { message: "expected from 1 to {max_run} calls, but found {word}" }
+}
+
 fn Scenario.set_seed(edit self, word: Str) {
   if @seed is not none { fail Mistake { message: "the seed is already given" } }
   if word.parse_digits(10) is some(number) and Seed.of(number) is some(seed) {
@@ -162,7 +189,7 @@ fn Scenario.add_call(edit self, name: Str, from: Str, to: Str) {
   claim if succeeds {
     @unreleased.get(name) is some(id)
       and not (old @calls).has(id)
-      and @script == old @script + [Action.attempt(:typed(id))]
+      and @script == old @script + [Step.action(:attempt(:typed(id)))]
   }
 
   origin = @mesh.find_switch(from)
@@ -177,18 +204,27 @@ fn Scenario.add_call(edit self, name: Str, from: Str, to: Str) {
 
   call = @calls.add(Call { name, origin, destination })
   @unreleased[name] = call
-  @script.push(:attempt(:typed(call)))
+  @script.push(:action(:attempt(:typed(call))))
 }
 
 fn Scenario.add_release(edit self, name: Str) {
   // The line releases the call that has this name, which can't then be released again.
   claim succeeds == (old @unreleased).has(name)
   claim if (old @unreleased).get(name) is some(id) {
-    @script == old @script + [Action.release(:typed(id))] and not @unreleased.has(name)
+    @script == old @script + [Step.action(:release(:typed(id)))] and not @unreleased.has(name)
   }
 
   call = @unreleased.swap_remove(name)
     else fail Mistake { message: "call {name} hasn't been attempted, or is already released" }
 
-  @script.push(:release(:typed(call)))
+  @script.push(:action(:release(:typed(call))))
+}
+
+fn Scenario.add_run(edit self, count: Str, is_watched: Bool) {
+  attempts = parse_run_length(count)
+  if @traffic.demands.is_empty() {
+    fail Mistake { message: "random calls need a traffic line, and none is listed above this line" }
+  }
+
+  @script.push(:run(Run { attempts, is_watched }))
 }

@@ -1,13 +1,14 @@
 const pair = "switch A B\nlink A B 2\n"
 
 fn Scenario.describe_script(self) -> List<Text> {
-  @script.map(action => match action {
-    :attempt(id) => {
+  @script.map(step => match step {
+    :action(:attempt(id)) => {
       call = @call(id)
       "{call.name} {@mesh.switch_name(call.origin)}>{@mesh.switch_name(call.destination)}"
     }
-    :release(:typed(id)) => "end of call {@calls.position_of(id)}"
-    :release(:random(_)) => panic("a script only names typed calls")
+    :action(:release(:typed(id))) => "end of call {@calls.position_of(id)}"
+    :action(:release(:random(_))) => panic("a script only names typed calls")
+    :run(run) => "{run.attempts} {if run.is_watched { "drawn" } else { "not drawn" }}"
   })
 }
 
@@ -76,7 +77,7 @@ test "a name that's used again after its release means the new call" {
 
 test "a line of the wrong shape is shown the right one" {
   expect mistake_in("trunk A B")
-    == "expected switch, link, route, traffic, seed, call or release, but found trunk"
+    == "expected switch, link, route, traffic, seed, call, release, run or watch, but found trunk"
   expect mistake_in("switch") == "expected switch NAME..."
   expect mistake_in("link A B") == "expected link SWITCH SWITCH CIRCUITS"
   expect mistake_in("route A to B via") == "expected route SWITCH to SWITCH via NEIGHBOR..."
@@ -84,6 +85,8 @@ test "a line of the wrong shape is shown the right one" {
   expect mistake_in("seed") == "expected seed NUMBER"
   expect mistake_in("call x A B") == "expected call NAME from SWITCH to SWITCH"
   expect mistake_in("release x y") == "expected release NAME"
+  expect mistake_in("run") == "expected run CALLS"
+  expect mistake_in("watch 5 calls") == "expected watch CALLS"
   expect mistake_in("switch \u{1b}[2J") == "this line has a control character"
 }
 
@@ -191,4 +194,23 @@ test "a seed is digits alone, from 1 to 2147483646, and is given once" {
 test "traffic and the seed belong to the mesh" {
   late = each("traffic A to B 1", "seed 7")
   expect mistake_in("call x from A to B\n{late}") == "traffic and the seed go before the first call"
+}
+
+test "a run's length is digits alone, from 1 to 1000000" {
+  expect parse(pair + "traffic A to B 1\nrun 1000000\nwatch 01").describe_script()
+    == ["1000000 not drawn", "1 drawn"]
+
+  word = each("0", "1000001", "+5", "-5", "5.0", "1,000", "9223372036854775808")
+  expect mistake_in("traffic A to B 1\n{each("run", "watch")} {word}")
+    == "expected from 1 to 1000000 calls, but found {word}"
+}
+
+test "a run needs a traffic line, and begins the script" {
+  keyword = each("run", "watch")
+  expect mistake_in("seed 5\n{keyword} 1")
+    == "random calls need a traffic line, and none is listed above this line"
+  expect mistake_in("traffic A to B 1\n{keyword} 1\nseed 5")
+    == "traffic and the seed go before the first {keyword}"
+  expect mistake_in("traffic A to B 1\n{keyword} 1\nswitch C")
+    == "switches, links and routes go before the first {keyword}"
 }

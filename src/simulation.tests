@@ -3,7 +3,8 @@ fn outcomes(script: [Str]) -> List<Text> {
   mesh = "switch A B\nlink A B 1\nroute A to B via B\nroute B to A via A\n"
   parsed = scenario.parse(mesh + script.join("\n"))
   var simulation = Simulation.new(parsed), lines = List<Text>()
-  for action in parsed.script {
+  for step in parsed.script {
+    :action(action) = step else panic("these scripts only have calls and releases")
     outcome = match simulation.play(parsed, action).outcome {
       :connected(_) => "connected"
       :refused => "refused"

@@ -13,6 +13,7 @@ pub data Demand { origin: Id<Switch>, destination: Id<Switch>, amount: Amount }
 pub type Traffic {
   pub readonly demands: List<Demand> = [],
   pub readonly total: Erlangs = 0,
+  share_ends: List<Int> = [],  // how many shares each line and those above it have
   directions: Set<(Id<Switch>, Id<Switch>)> = Set(),
 }
 
@@ -36,4 +37,13 @@ pub fn Traffic.add(edit self, demand: Demand) {
   @directions.add((demand.origin, demand.destination))
   @demands.push(demand)
   @total += demand.amount
+  @share_ends.push(@shares())
+}
+
+// The draw gives a share to each hundredth of an erlang.
+pub fn Traffic.shares(self) -> Int { @total.units }
+
+// Returns the position of the line that has this share, counting both from 0.
+pub fn Traffic.owner_of(self, share: Int) -> Size {
+  @share_ends.partition_point(end => end <= share)
 }

@@ -3,7 +3,11 @@ import ./scenario
 fn usage_after(lines: [Str]) -> Text {
   parsed = scenario.parse(lines.join("\n"))
   var simulation = Simulation.new(parsed), usage = Usage.new(parsed.mesh)
-  for action in parsed.script { usage.add(simulation.play(parsed, action)) }
+  for step in parsed.script {
+    :action(action) = step else panic("these scripts only have calls and releases")
+    usage.add(simulation.play(parsed, action))
+  }
+
   usage.table(simulation) + usage.totals()
 }
 

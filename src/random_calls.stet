@@ -1,0 +1,48 @@
+// The draw, which decides when random calls are attempted and released.
+import ./scenario { RandomCall, Scenario, Seed }
+import ./simulation { Episode, Simulation }
+import ./traffic { Traffic }
+
+const multiplier = 48_271
+const modulus = 2_147_483_647
+const shares_per_call = 100
+
+// This lasts for the whole script, so each run goes on from where the last one stopped.
+pub type RandomCalls {
+  pub readonly seed: Seed,
+  pub readonly attempts: Int = 0,
+  pub readonly up: List<RandomCall> = [],  // oldest first
+}
+
+// Each case holds a position, among the traffic lines or among the random calls that are up.
+type Owner = demand(Size) | call(Size)
+
+pub fn RandomCalls.new(scenario: Scenario) -> RandomCalls {
+  RandomCalls { seed: scenario.seed else 1 }
+}
+
+// Draws once, and plays the attempt or the release that was drawn.
+pub fn RandomCalls.step(edit self, scenario: Scenario, edit simulation: Simulation) -> Episode {
+  @seed = @seed * multiplier % modulus
+  match draw(@seed, scenario.traffic, @up.size) {
+    :demand(demand) => {
+      @attempts += 1
+      call = RandomCall { number: @attempts, demand }
+      episode = simulation.play(scenario, :attempt(:random(call)))
+      if episode.outcome is :connected(_) { @up.push(call) }
+      episode
+    }
+    :call(position) => simulation.play(scenario, :release(:random(@up.remove(position))))
+  }
+}
+
+// Returns the owner of the share that the seed picks.
+fn draw(seed: Seed, traffic: Traffic, calls_up: Size) -> Owner {
+  all_shares = traffic.shares() + shares_per_call * calls_up
+  share = all_shares.mul_div(seed, modulus, :floor) else panic("a part of an Int fits in one")
+  if share < traffic.shares() {
+    :demand(traffic.owner_of(share))
+  } else {
+    :call((share - traffic.shares()) / shares_per_call)
+  }
+}
