@@ -1,5 +1,6 @@
 // These tests run the real main on a simulated machine.
 import server/scenarios { CommandResult, run_command, start_command, write_file }
+import ./ladder
 
 const one_call = "switch A B\nlink A B 1\nroute A to B via B\ncall x from A to B\n"
 
@@ -96,5 +97,204 @@ test "a reader that goes away ends the tool with 141" with scenarios {
     process = start_command("in")
     process.close_output()
     expect process.wait_for_exit(1m) == 141
+  })
+}
+
+// `expected` is all that follows the key.
+fn expect_report(file: Str, expected: Str) {
+  with_file(file, () => {
+    expect run_command("in") == CommandResult { stdout: "{ladder.key}\n{expected}" }
+  })
+}
+
+const triangle = """
+  switch A B C
+  link A B 2
+  link B C 1
+  link A C 1
+  route A to C via B C
+  route B to C via C
+  traffic A to C 2.5
+  traffic B to C 0.5
+  seed 7
+
+  """
+
+test "a watch draws its calls, and ends with its report" with scenarios {
+  expected = """
+    Call #1 from A to C
+               A      B      C
+    SETUP      |----->|      |  seizes A-B, 1 of 2 busy
+    SETUP      |      |----->|  seizes B-C, 1 of 1 busy
+    CONNECT    |      |<=====|
+    CONNECT    |<=====|      |
+    Connected: A > B > C
+
+    Call #2 from A to C
+               A      B      C
+    SETUP      |----->|      |  seizes A-B, 2 of 2 busy
+               |      !      |  B-C is full
+    CRANKBACK  |<-----X      |  frees A-B, 1 of 2 busy
+    SETUP      |------------>|  seizes A-C, 1 of 1 busy
+    CONNECT    |<============|
+    Connected: A > C
+
+    Call #3 from A to C
+               A      B      C
+    SETUP      |----->|      |  seizes A-B, 2 of 2 busy
+               |      !      |  B-C is full
+    CRANKBACK  |<-----X      |  frees A-B, 1 of 2 busy
+               !      |      |  A-C is full
+               !      |      |  A has no route left
+    Refused: A has run out of routes.
+
+    Call #4 from A to C
+               A      B      C
+    SETUP      |----->|      |  seizes A-B, 2 of 2 busy
+               |      !      |  B-C is full
+    CRANKBACK  |<-----X      |  frees A-B, 1 of 2 busy
+               !      |      |  A-C is full
+               !      |      |  A has no route left
+    Refused: A has run out of routes.
+
+    Release #1 from A to C
+               A      B      C
+    RELEASE    |~~~~~>|      |  frees A-B, 0 of 2 busy
+    RELEASE    |      |~~~~~>|  frees B-C, 0 of 1 busy
+    Released.
+
+    Call #5 from A to C
+               A      B      C
+    SETUP      |----->|      |  seizes A-B, 1 of 2 busy
+    SETUP      |      |----->|  seizes B-C, 1 of 1 busy
+    CONNECT    |      |<=====|
+    CONNECT    |<=====|      |
+    Connected: A > B > C
+
+    Run of 5 calls
+    From  To  Erlangs  Attempts  Refused  Blocking  Crankbacks  Mean hops
+    A     C      2.50         5        2    40.00%           3       1.67
+    B     C      0.50         0        0         -           0          -
+    All          3.00         5        2    40.00%           3       1.67
+    Full links: B-C, A-C
+
+    Link usage
+    Link  Capacity  Offered  Full  Cranked back  Carried  Peak  Busy at end
+    A-B          2        5     0             3        2     2            1
+    B-C          1        5     3             0        2     1            1
+    A-C          1        3     2             0        1     1            1
+
+    5 calls: 3 connected, 2 refused.
+    Still up: 2 random calls
+
+    """
+
+  expect_report(triangle + "watch 5", expected)
+}
+
+test "each run reports its own attempts, and goes on from the last" with scenarios {
+  expected = """
+    Run of 2 calls
+    From  To  Erlangs  Attempts  Refused  Blocking  Crankbacks  Mean hops
+    A     C      2.50         2        0     0.00%           1       1.50
+    B     C      0.50         0        0         -           0          -
+    All          3.00         2        0     0.00%           1       1.50
+    Full links: B-C, A-C
+
+    Run of 2 calls
+    From  To  Erlangs  Attempts  Refused  Blocking  Crankbacks  Mean hops
+    A     C      2.50         2        2   100.00%           2          -
+    B     C      0.50         0        0         -           0          -
+    All          3.00         2        2   100.00%           2          -
+    Full links: B-C, A-C
+
+    Release #1 from A to C
+               A      B      C
+    RELEASE    |~~~~~>|      |  frees A-B, 0 of 2 busy
+    RELEASE    |      |~~~~~>|  frees B-C, 0 of 1 busy
+    Released.
+
+    Call #5 from A to C
+               A      B      C
+    SETUP      |----->|      |  seizes A-B, 1 of 2 busy
+    SETUP      |      |----->|  seizes B-C, 1 of 1 busy
+    CONNECT    |      |<=====|
+    CONNECT    |<=====|      |
+    Connected: A > B > C
+
+    Run of 1 call
+    From  To  Erlangs  Attempts  Refused  Blocking  Crankbacks  Mean hops
+    A     C      2.50         1        0     0.00%           0       2.00
+    B     C      0.50         0        0         -           0          -
+    All          3.00         1        0     0.00%           0       2.00
+    Full links: B-C, A-C
+
+    Link usage
+    Link  Capacity  Offered  Full  Cranked back  Carried  Peak  Busy at end
+    A-B          2        5     0             3        2     2            1
+    B-C          1        5     3             0        2     1            1
+    A-C          1        3     2             0        1     1            1
+
+    5 calls: 3 connected, 2 refused.
+    Still up: 2 random calls
+
+    """
+
+  expect_report(triangle + "run 2\nrun 2\nwatch 1", expected)
+}
+
+test "each traffic line has a row, even with no route, and the largest seed works" with scenarios {
+  file = """
+    switch Bath Derby York Hull
+    link Bath Derby 4
+    link Derby York 2
+    link Bath York 1
+    link York Hull 0
+    route Bath to York via Derby York
+    route Derby to York via York
+    route York to Bath via Bath Derby
+    route Derby to Bath via Bath
+    seed 2147483646
+    traffic York to Bath 1.25
+    traffic Bath to York 4
+    traffic Hull to Bath 0.5
+    traffic Derby to York 0.01
+    run 160
+    """
+
+  expected = """
+    Run of 160 calls
+    From   To    Erlangs  Attempts  Refused  Blocking  Crankbacks  Mean hops
+    York   Bath     1.25        38       21    55.26%           0       1.47
+    Bath   York     4.00       110       54    49.09%          68       1.75
+    Hull   Bath     0.50        11       11   100.00%           0          -
+    Derby  York     0.01         1        0     0.00%           0       1.00
+    All             5.76       160       86    53.75%          68       1.68
+    Full links: Derby-York, Bath-York, York-Hull
+
+    Link usage
+    Link        Capacity  Offered  Full  Cranked back  Carried  Peak  Busy at end
+    Bath-Derby         4      118     0            68       50     3            2
+    Derby-York         2      140    89             0       51     2            2
+    Bath-York          1      106    83             0       23     1            1
+    York-Hull          0        0     0             0        0     0            0
+
+    160 calls: 74 connected, 86 refused.
+    Still up: 3 random calls
+
+    """
+
+  expect_report(file, expected)
+}
+
+test "a mistake in the traffic is reported by its line" with scenarios {
+  (lines, number) = each(
+    ("traffic A to B 3\ntraffic B to A 1.234\nrun 10\n", 5),
+    ("traffic A to B 99999.99\ntraffic B to A 0.02\nrun 10\n", 5),
+  )
+
+  with_file("switch A B\nlink A B 5\nroute A to B via B\n" + lines, () => {
+    ran = run_command("in")
+    expect ran.exit_code == 1 and ran.stdout == "" and ran.stderr.contains("line {number}:")
   })
 }

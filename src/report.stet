@@ -1,4 +1,5 @@
 // The whole text that students scroll through.
+import ./blocking { Blocking }
 import ./ladder { Ladder }
 import ./random_calls { RandomCalls }
 import ./scenario { Scenario }
@@ -19,12 +20,16 @@ pub fn print_lines<E>(scenario: Scenario, print: fn(Str) fails E) {
         usage.add(episode)
       }
       :run(run) => {
+        var blocking = Blocking.new(scenario)
         last = random.attempts + run.attempts
         while random.attempts < last {
           episode = random.step(scenario, edit simulation)
           if run.is_watched { draw(diagram, scenario, episode, print) }
           usage.add(episode)
+          blocking.add(episode)
         }
+
+        print(blocking.report(simulation))
       }
     }
   }

@@ -1,0 +1,88 @@
+// Counts what became of one run's attempts, for the report at the end of the run.
+import unicode
+import ./scenario { Scenario }
+import ./simulation { Episode, Simulation }
+import ./traffic { Erlangs }
+
+type Figure = Decimal(2)
+
+data Tally {
+  attempts: Int = 0,
+  refused: Int = 0,
+  crankbacks: Int = 0,
+  hops: Int = 0,  // of the calls that connected
+}
+
+// There's a tally for each traffic line.
+pub type Blocking { scenario: read Scenario, tallies: List<Tally> }
+
+pub fn Blocking.new(scenario: Scenario) -> Blocking {
+  Blocking { scenario, tallies: List.filled(scenario.traffic.demands.size, Tally {}) }
+}
+
+pub fn Blocking.add(edit self, episode: Episode) {
+  :random(call) = episode.call else panic("a run only has random calls")
+  edit tally = @tallies[call.demand]
+  match episode.outcome {
+    :connected(path) => tally.hops += path.size
+    :refused => tally.refused += 1
+    :released | :nothing_to_release => return
+  }
+
+  tally.attempts += 1
+  tally.crankbacks += episode.events.count(event => event is :crankback(_, _))
+}
+
+pub fn Blocking.report(self, simulation: Simulation) -> Text {
+  var rows: List<List<Text>> = [
+    ["From", "To", "Erlangs", "Attempts", "Refused", "Blocking", "Crankbacks", "Mean hops"],
+  ]
+
+  for at, demand in @scenario.traffic.demands {
+    from = @scenario.mesh.switch_name(demand.origin)
+    to = @scenario.mesh.switch_name(demand.destination)
+    rows.push(@tallies[at].row(from, to, demand.amount))
+  }
+
+  total = @total()
+  rows.push(total.row("All", "", @scenario.traffic.total))
+  "Run of {total.attempts.with_noun("call")}\n"
+    + unicode.format_table(rows, [:left, :left, :right, :right, :right, :right, :right, :right])
+    + "Full links: {@full_links(simulation)}\n"
+}
+
+fn Blocking.total(self) -> Tally {
+  Tally {
+    attempts: @tallies.sum(tally => tally.attempts),
+    refused: @tallies.sum(tally => tally.refused),
+    crankbacks: @tallies.sum(tally => tally.crankbacks),
+    hops: @tallies.sum(tally => tally.hops),
+  }
+}
+
+fn Blocking.full_links(self, simulation: Simulation) -> Text {
+  mesh = @scenario.mesh
+  full =
+    mesh.links.ids().filter(link => simulation.trunks.seized(link) == mesh.links.at(link).capacity)
+  if full.is_empty() { "none" } else { full.map(link => mesh.link_name(link)).join(", ") }
+}
+
+fn Tally.row(self, from: Str, to: Str, offered: Erlangs) -> List<Text> {
+  [
+    from,
+    to,
+    offered.text(),
+    "{@attempts}",
+    "{@refused}",
+    ratio(100 * @refused, @attempts, "%"),
+    "{@crankbacks}",
+    ratio(@hops, @attempts - @refused, ""),
+  ]
+}
+
+fn ratio(dividend: Int, divisor: Int, unit: Str) -> Text {
+  if divisor == 0 { return "-" }
+  figure =
+    Figure.from_ratio(dividend, divisor, :half_up) else panic("a percentage or a path's length")
+  "{figure}{unit}"
+}
