@@ -291,10 +291,143 @@ test "a mistake in the traffic is reported by its line" with scenarios {
   (lines, number) = each(
     ("traffic A to B 3\ntraffic B to A 1.234\nrun 10\n", 5),
     ("traffic A to B 99999.99\ntraffic B to A 0.02\nrun 10\n", 5),
+    ("seed 5\ncall ann from A to B\nclear\nrun 10\n", 7),
   )
 
   with_file("switch A B\nlink A B 5\nroute A to B via B\n" + lines, () => {
     ran = run_command("in")
     expect ran.exit_code == 1 and ran.stdout == "" and ran.stderr.contains("line {number}:")
   })
+}
+
+test "long runs have commas in their sentences, and clear leaves the links idle" with scenarios {
+  file = """
+    switch A B
+    link A B 5
+    route A to B via B
+    traffic A to B 3
+    run 1000
+    run 20000
+    clear
+    """
+
+  expected = """
+    Run of 1,000 calls
+    From  To  Erlangs  Attempts  Refused  Blocking  Crankbacks  Mean hops
+    A     B      3.00      1000      111    11.10%           0       1.00
+    All          3.00      1000      111    11.10%           0       1.00
+    Full links: none
+
+    Run of 20,000 calls
+    From  To  Erlangs  Attempts  Refused  Blocking  Crankbacks  Mean hops
+    A     B      3.00     20000     2030    10.15%           0       1.00
+    All          3.00     20000     2030    10.15%           0       1.00
+    Full links: none
+
+    Cleared 1 random call.
+
+    Link usage
+    Link  Capacity  Offered  Full  Cranked back  Carried  Peak  Busy at end
+    A-B          5    21000  2141             0    18859     5            0
+
+    21,000 calls: 18,859 connected, 2,141 refused.
+    No call is still up, and all links are idle.
+
+    """
+
+  expect_report(file, expected)
+}
+
+test "typed calls meet a loaded network, and outlast the draw and clear" with scenarios {
+  file = """
+    switch A B C
+    link A B 2
+    link B C 1
+    link A C 1
+    route A to C via B C
+    route B to C via C
+    traffic A to C 20
+    call ann from A to C
+    run 32
+    call bob from A to C
+    clear
+    clear
+    call cat from A to C
+    release bob
+    release cat
+    watch 1
+    """
+
+  expected = """
+    Call ann from A to C
+               A      B      C
+    SETUP      |----->|      |  seizes A-B, 1 of 2 busy
+    SETUP      |      |----->|  seizes B-C, 1 of 1 busy
+    CONNECT    |      |<=====|
+    CONNECT    |<=====|      |
+    Connected: A > B > C
+
+    Run of 32 calls
+    From  To  Erlangs  Attempts  Refused  Blocking  Crankbacks  Mean hops
+    A     C     20.00        32       27    84.38%          32       1.00
+    All         20.00        32       27    84.38%          32       1.00
+    Full links: B-C, A-C
+
+    Call bob from A to C
+               A      B      C
+    SETUP      |----->|      |  seizes A-B, 2 of 2 busy
+               |      !      |  B-C is full
+    CRANKBACK  |<-----X      |  frees A-B, 1 of 2 busy
+               !      |      |  A-C is full
+               !      |      |  A has no route left
+    Refused: A has run out of routes.
+
+    Cleared 1 random call.
+
+    Cleared 0 random calls.
+
+    Call cat from A to C
+               A      B      C
+    SETUP      |----->|      |  seizes A-B, 2 of 2 busy
+               |      !      |  B-C is full
+    CRANKBACK  |<-----X      |  frees A-B, 1 of 2 busy
+    SETUP      |------------>|  seizes A-C, 1 of 1 busy
+    CONNECT    |<============|
+    Connected: A > C
+
+    Release bob from A to C
+    Nothing to release: the call was refused.
+
+    Release cat from A to C
+               A      B      C
+    RELEASE    |~~~~~~~~~~~~>|  frees A-C, 0 of 1 busy
+    Released.
+
+    Call #33 from A to C
+               A      B      C
+    SETUP      |----->|      |  seizes A-B, 2 of 2 busy
+               |      !      |  B-C is full
+    CRANKBACK  |<-----X      |  frees A-B, 1 of 2 busy
+    SETUP      |------------>|  seizes A-C, 1 of 1 busy
+    CONNECT    |<============|
+    Connected: A > C
+
+    Run of 1 call
+    From  To  Erlangs  Attempts  Refused  Blocking  Crankbacks  Mean hops
+    A     C     20.00         1        0     0.00%           1       1.00
+    All         20.00         1        0     0.00%           1       1.00
+    Full links: B-C, A-C
+
+    Link usage
+    Link  Capacity  Offered  Full  Cranked back  Carried  Peak  Busy at end
+    A-B          2       36     0            35        1     2            1
+    B-C          1       36    35             0        1     1            1
+    A-C          1       35    28             0        7     1            1
+
+    36 calls: 8 connected, 28 refused.
+    Still up: ann, 1 random call
+
+    """
+
+  expect_report(file, expected)
 }

@@ -36,6 +36,13 @@ pub fn RandomCalls.step(edit self, scenario: Scenario, edit simulation: Simulati
   }
 }
 
+// Releases every random call, and returns how many there were.
+pub fn RandomCalls.clear(edit self, scenario: Scenario, edit simulation: Simulation) -> Size {
+  cleared = replace(edit @up, [])
+  for call in cleared { _ = simulation.play(scenario, :release(:random(call))) }
+  cleared.size
+}
+
 // Returns the owner of the share that the seed picks.
 fn draw(seed: Seed, traffic: Traffic, calls_up: Size) -> Owner {
   all_shares = traffic.shares() + shares_per_call * calls_up

@@ -31,6 +31,10 @@ pub fn print_lines<E>(scenario: Scenario, print: fn(Str) fails E) {
 
         print(blocking.report(simulation))
       }
+      :clear => {
+        cleared = random.clear(scenario, edit simulation)
+        print("Cleared {cleared.with_noun("random call")}.\n")
+      }
     }
   }
 

@@ -19,7 +19,7 @@ pub type Action = attempt(CallId) | release(CallId)
 pub data Run { attempts: RunLength, is_watched: Bool }
 
 // One line of the script.
-pub type Step = action(Action) | run(Run)
+pub type Step = action(Action) | run(Run) | clear
 
 // Each typed call is attempted once, and released at most once after that.
 pub type Scenario {
@@ -45,6 +45,7 @@ table Keyword | form: Str                                | describes_mesh: Bool 
   release     | "release NAME"                           | false
   run         | "run CALLS"                              | false
   watch       | "watch CALLS"                            | false
+  clear       | "clear"                                  | false
 }
 
 pub fn parse(text: Str) -> Scenario {
@@ -107,7 +108,7 @@ fn Scenario.add_line(edit self, words: [Str]) {
   }
 
   keyword = Keyword.from_name(first) else fail Mistake {
-    message: "expected switch, link, route, traffic, seed, call, release, run or watch, "
+    message: "expected switch, link, route, traffic, seed, call, release, run, watch or clear, "
       + "but found {first}",
   }
 
@@ -135,6 +136,7 @@ fn Scenario.add_line(edit self, words: [Str]) {
     (:call, [name, "from", from, "to", to]) => @add_call(name, from, to)
     (:release, [name]) => @add_release(name)
     (:run | :watch, [count]) => @add_run(count, is_watched: keyword == :watch)
+    (:clear, []) => @script.push(:clear)
     else => fail Mistake { message: "expected {keyword.form}" }
   }
 }
@@ -144,6 +146,7 @@ fn Step.keyword(self) -> Keyword {
     :action(:attempt(_)) => :call
     :action(:release(_)) => :release
     :run(run) => if run.is_watched { :watch } else { :run }
+    :clear => :clear
   }
 }
 

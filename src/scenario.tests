@@ -9,6 +9,7 @@ fn Scenario.describe_script(self) -> List<Text> {
     :action(:release(:typed(id))) => "end of call {@calls.position_of(id)}"
     :action(:release(:random(_))) => panic("a script only names typed calls")
     :run(run) => "{run.attempts} {if run.is_watched { "drawn" } else { "not drawn" }}"
+    :clear => "clear"
   })
 }
 
@@ -77,7 +78,7 @@ test "a name that's used again after its release means the new call" {
 
 test "a line of the wrong shape is shown the right one" {
   expect mistake_in("trunk A B")
-    == "expected switch, link, route, traffic, seed, call, release, run or watch, but found trunk"
+    == "expected switch, link, route, traffic, seed, call, release, run, watch or clear, but found trunk"
   expect mistake_in("switch") == "expected switch NAME..."
   expect mistake_in("link A B") == "expected link SWITCH SWITCH CIRCUITS"
   expect mistake_in("route A to B via") == "expected route SWITCH to SWITCH via NEIGHBOR..."
@@ -87,6 +88,7 @@ test "a line of the wrong shape is shown the right one" {
   expect mistake_in("release x y") == "expected release NAME"
   expect mistake_in("run") == "expected run CALLS"
   expect mistake_in("watch 5 calls") == "expected watch CALLS"
+  expect mistake_in("clear all") == "expected clear"
   expect mistake_in("switch \u{1b}[2J") == "this line has a control character"
 }
 
@@ -213,4 +215,9 @@ test "a run needs a traffic line, and begins the script" {
     == "traffic and the seed go before the first {keyword}"
   expect mistake_in("traffic A to B 1\n{keyword} 1\nswitch C")
     == "switches, links and routes go before the first {keyword}"
+}
+
+test "clear needs no traffic line, and begins the script too" {
+  expect parse("clear").describe_script() == ["clear"]
+  expect mistake_in("clear\ntraffic A to B 1") == "traffic and the seed go before the first clear"
 }
