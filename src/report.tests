@@ -17,7 +17,12 @@ data ModelLink {
 }
 
 // The path has just the origin if the call was refused.
-data ModelCall { number: Int, destination: Int, path: List<Int> }
+data ModelCall { name: Text, destination: Int, path: List<Int> }
+
+data ModelTraffic { origin: Int, destination: Int, hundredths: Int }
+
+// `line` is the attempt's traffic line. `hops` is 0 if it was refused.
+data ModelAttempt { line: Int, crankbacks: Int, hops: Int }
 
 data Model {
   names: List<Text> = [],
@@ -27,6 +32,9 @@ data Model {
   refused: Set<Pair> = Set(),
   outcomes: List<Bool> = [],  // whether each call was connected
   diagram: List<Text> = [],
+  traffic: List<ModelTraffic> = [],
+  seed: Int = 1,
+  random_attempts: Int = 0,
 }
 
 fn Model.busy(self, link: Pair) -> Int {
@@ -134,11 +142,11 @@ fn Model.forward(edit self, at: Int, destination: Int) -> Bool {
   false
 }
 
-fn Model.attempt(edit self, number: Int, origin: Int, destination: Int) {
-  @diagram.push("Call c{number} from {@names[origin]} to {@names[destination]}")
+fn Model.attempt(edit self, name: Str, origin: Int, destination: Int) {
+  @diagram.push("Call {name} from {@names[origin]} to {@names[destination]}")
   @draw_names()
   @refused = Set()
-  @calls.push(ModelCall { number, destination, path: [origin] })
+  @calls.push(ModelCall { name, destination, path: [origin] })
   is_connected = @forward(origin, destination)
   @outcomes.push(is_connected)
   path = @calls[@calls.size - 1].path.map(at => @names[at]).join(" > ")
@@ -150,8 +158,8 @@ fn Model.attempt(edit self, number: Int, origin: Int, destination: Int) {
 
 // Each message frees one circuit as it goes.
 fn Model.release(edit self, call: Int) {
-  ModelCall { number, destination, path } = copy @calls[call]
-  @diagram.push("Release c{number} from {@names[path[0]]} to {@names[destination]}")
+  ModelCall { name, destination, path } = copy @calls[call]
+  @diagram.push("Release {name} from {@names[path[0]]} to {@names[destination]}")
   if path.size > 1 { @draw_names() }
   for i in 1..path.size {
     @calls[call].path.remove(0)
@@ -162,6 +170,81 @@ fn Model.release(edit self, call: Int) {
   @diagram.push(
     if path.size > 1 { "Released." } else { "Nothing to release: the call was refused." }
   )
+  @diagram.push("")
+}
+
+// Returns the positions in `calls` of the random ones, oldest first.
+fn Model.random_calls(self) -> List<Int> {
+  List.filled_by(@calls.size, call => Int(call)).filter(call => @calls[call].name.starts_with("#"))
+}
+
+type ModelShare = line(Int) | call(Int)
+
+fn Model.next_share(edit self) -> ModelShare {
+  @seed = @seed * 48271 % 2147483647
+  var shares = List<ModelShare>()
+  for line, offered in @traffic { shares.grow_by(offered.hundredths, :line(line)) }
+  for call in @random_calls() { shares.grow_by(100, :call(call)) }
+  shares[@seed * shares.size / 2147483647]
+}
+
+fn Model.attempt_random(edit self, line: Int) -> ModelAttempt {
+  @random_attempts += 1
+  first_row = @diagram.size
+  ModelTraffic { origin, destination, .. } = @traffic[line]
+  @attempt("#{@random_attempts}", origin, destination)
+  hops = @calls[@calls.size - 1].path.size - 1
+  if hops == 0 { _ = @calls.pop() }
+  crankbacks = @diagram[first_row..].count(row => row.starts_with("CRANKBACK"))
+  ModelAttempt { line, crankbacks, hops }
+}
+
+fn counted(count: Int, noun: Str) -> Text { "{count} {noun}{if count == 1 { "" } else { "s" }}" }
+
+fn two_places(dividend: Int, divisor: Int) -> Text {
+  hundredths = (200 * dividend + divisor) / (2 * divisor)
+  "{hundredths / 100}.{(hundredths % 100).zero_pad(2)}"
+}
+
+fn figures(hundredths: Int, attempts: [ModelAttempt]) -> Text {
+  refused = attempts.count(attempt => attempt.hops == 0)
+  connected = attempts.count(attempt => attempt.hops > 0)
+  blocking = if attempts.is_empty() { "-" } else { "{two_places(100 * refused, attempts.size)}%" }
+  hops = if connected == 0 { "-" } else { two_places(attempts.sum(each => each.hops), connected) }
+  "{two_places(hundredths, 100)} {attempts.size} {refused} {blocking} "
+    + "{attempts.sum(attempt => attempt.crankbacks)} {hops}"
+}
+
+// The report has one space between its cells.
+fn Model.run(edit self, count: Int, is_watched: Bool) {
+  first_row = @diagram.size
+  var attempts = List<ModelAttempt>()
+  while attempts.size < count {
+    match @next_share() {
+      :line(line) => attempts.push(@attempt_random(line))
+      :call(call) => @release(call)
+    }
+  }
+
+  if not is_watched { @diagram.truncate(first_row) }
+  @diagram.push("Run of {counted(count, "call")}")
+  @diagram.push("From To Erlangs Attempts Refused Blocking Crankbacks Mean hops")
+  for line, offered in @traffic {
+    own = attempts.filter(attempt => attempt.line == line)
+    ends = "{@names[offered.origin]} {@names[offered.destination]}"
+    @diagram.push("{ends} {figures(offered.hundredths, own)}")
+  }
+
+  @diagram.push("All {figures(@traffic.sum(offered => offered.hundredths), attempts)}")
+  full = @links.filter((pair, link) => @busy(pair) == link.capacity).map((_, link) => link.name)
+  @diagram.push("Full links: {if full.is_empty() { "none" } else { full.join(", ") }}")
+  @diagram.push("")
+}
+
+fn Model.clear(edit self) {
+  cleared = @random_calls()
+  for call in reverse cleared { @calls.remove(call) }
+  @diagram.push("Cleared {counted(cleared.size, "random call")}.")
   @diagram.push("")
 }
 
@@ -179,10 +262,13 @@ fn Model.summary(self) -> List<Text> {
   }
 
   (connected, refused) = (@outcomes.count(is_up => is_up), @outcomes.count(is_up => not is_up))
-  still_up = @calls.filter(call => call.path.size > 1).map(call => "c{call.number}").join(", ")
+  var up =
+    @calls.filter(call => call.path.size > 1 and call.name.starts_with("c")).map(call => call.name)
+  if not @random_calls().is_empty() { up.push(counted(@random_calls().size, "random call")) }
+  still_up = up.join(", ")
   lines + [
     "",
-    "{@outcomes.size} calls: {connected} connected, {refused} refused.",
+    "{counted(@outcomes.size, "call")}: {connected} connected, {refused} refused.",
     if still_up == "" {
       "No call is still up, and all links are idle."
     } else {
@@ -191,9 +277,9 @@ fn Model.summary(self) -> List<Text> {
   ]
 }
 
-// Returns a random file, and the model after it has played that file's script.
-fn random_scenario(seed: u32) -> (Text, Model) {
-  var rng = random.new(seed), model = Model {}, file = ""
+// Returns the lines of a random mesh, and its model.
+fn random_mesh(edit rng: random.Rng) -> (Text, Model) {
+  var model = Model {}, file = ""
   size = 2 + rng.below(6)
   names = List.filled_by(size, at => "S{at}" + "x".repeat(rng.below(7)))
   model.names = names
@@ -220,16 +306,71 @@ fn random_scenario(seed: u32) -> (Text, Model) {
     }
   }
 
-  for _ in 0..40 {
-    number = rng.below(10)
-    if model.calls.find_where(call => call.number == number) is some(call) {
-      file.add("release c{number}\n")
-      model.release(call)
-    } else {
-      origin = rng.below(size)
-      destination = (origin + 1 + rng.below(size - 1)) % size
-      file.add("call c{number} from {names[origin]} to {names[destination]}\n")
-      model.attempt(number, origin, destination)
+  (file, model)
+}
+
+fn Model.random_ends(self, edit rng: random.Rng) -> Pair {
+  origin = rng.below(@names.size)
+  (origin, (origin + 1 + rng.below(@names.size - 1)) % @names.size)
+}
+
+// Plays a call or a release, and returns its line.
+fn Model.random_action(edit self, edit rng: random.Rng) -> Text {
+  name = "c{rng.below(10)}"
+  if @calls.find_where(call => call.name == name) is some(call) {
+    @release(call)
+    return "release {name}\n"
+  }
+
+  (origin, destination) = @random_ends(edit rng)
+  @attempt(name, origin, destination)
+  "call {name} from {@names[origin]} to {@names[destination]}\n"
+}
+
+// Offers some traffic, perhaps with a seed, and returns those lines.
+fn Model.random_traffic(edit self, edit rng: random.Rng) -> Text {
+  var lines = ""
+  for _ in 0..=rng.below(5) {
+    (origin, destination) = @random_ends(edit rng)
+    if @traffic.any(line => line.origin == origin and line.destination == destination) { continue }
+    hundredths = 1 + rng.below(if rng.below(3) == 0 { 3 } else { 400 })
+    @traffic.push(ModelTraffic { origin, destination, hundredths })
+    lines.add("traffic {@names[origin]} to {@names[destination]} {two_places(hundredths, 100)}\n")
+  }
+
+  if rng.below(4) > 0 {
+    @seed = 1 + rng.below(2147483646)
+    lines.add("seed {@seed}\n")
+  }
+
+  lines
+}
+
+// Returns a random file, and the model after it has played that file's script.
+fn random_scenario(seed: u32) -> (Text, Model) {
+  var rng = random.new(seed)
+  var (file, model) = random_mesh(edit rng)
+  for _ in 0..40 { file.add(model.random_action(edit rng)) }
+  (file, model)
+}
+
+// The same, with runs, watches and clears among the typed calls.
+fn random_scenario_with_traffic(seed: u32) -> (Text, Model) {
+  var rng = random.new(seed)
+  var (file, model) = random_mesh(edit rng)
+  file.add(model.random_traffic(edit rng))
+  for _ in 0..20 {
+    match rng.below(8) {
+      0 => {
+        file.add("clear\n")
+        model.clear()
+      }
+      1..=3 => {
+        (count, is_watched) = (1 + rng.below(12), rng.below(2) == 0)
+        file.add("{if is_watched { "watch" } else { "run" }} {count}\n")
+        model.run(count, is_watched)
+      }
+      else => file.add(model.random_action(edit rng))
     }
   }
 
@@ -242,13 +383,60 @@ fn report_lines(parsed: Scenario) -> List<Text> {
   output.lines().map(line => "{line}")
 }
 
-test "every row of the diagram and every cell of the table match a simple model" (seed: u32) {
-  (file, model) = random_scenario(seed)
-  lines = report_lines(scenario.parse(file))
+fn expect_as_modeled(file: Str, model: Model) {
+  var lines = report_lines(scenario.parse(file)), is_in_table = false
+  for edit line in lines {
+    if line.starts_with("Run of") or line == "Link usage" { is_in_table = true }
+    if line == "" { is_in_table = false }
+    if is_in_table { line = line.words().list().join(" ") }
+  }
+
   key_end = ladder.key.lines().size + 1
   diagram_end = lines.find("Link usage") else panic("a report has a table")
   expect lines[key_end..diagram_end] == model.diagram
-  expect lines[diagram_end..].map(line => line.words().list().join(" ")) == model.summary()
+  expect lines[diagram_end..] == model.summary()
+}
+
+test "every row of the diagram and every cell of the table match a simple model" (seed: u32) {
+  (file, model) = random_scenario(seed)
+  expect_as_modeled(file, model)
+}
+
+test "random calls and their reports match the model too" (seed: u32) {
+  (file, model) = random_scenario_with_traffic(seed)
+  expect_as_modeled(file, model)
+}
+
+// Returns all that's drawn or counted of the calls, without the reports of the runs.
+fn without_reports(file: Str) -> List<Text> {
+  report_lines(scenario.parse(file))
+    .split_where(line => line == "")
+    .map(paragraph => paragraph.join("\n"))
+    .filter(paragraph => not paragraph.starts_with("Run of"))
+}
+
+data Piece { attempts: PieceLength, is_watched: Bool }
+type PieceLength = Int where 1 <= it <= 8
+type Pieces = List<Piece> where 1 <= it.size <= 6
+
+test "splitting or watching a run changes nothing for any call" (seed: u32, pieces: Pieces) {
+  var rng = random.new(seed)
+  var (start, model) = random_mesh(edit rng)
+  start.add(model.random_traffic(edit rng))
+  for _ in 0..3 { start.add(model.random_action(edit rng)) }
+  total = pieces.sum(piece => piece.attempts)
+
+  // Watched in pieces, each call is drawn just as it is in one watch.
+  watched = pieces.map(piece => "watch {piece.attempts}\n").join("")
+  expect without_reports(start + watched) == without_reports(start + "watch {total}\n")
+
+  // Whatever was watched, the same calls are left on the same paths, with the same draws to come.
+  mixed = pieces.map(piece => "{if piece.is_watched { "watch" } else { "run" }} {piece.attempts}\n")
+  after_one_run = without_reports(start + "run {total}\nwatch 10")
+  after_pieces = without_reports(start + mixed.join("") + "watch 10")
+  key_and_typed_calls = 4
+  ending = after_one_run[key_and_typed_calls..]
+  expect after_pieces.last_items(ending.size) == ending
 }
 
 // Otherwise a change to the generator could leave a kind of row out of that comparison.
@@ -269,6 +457,27 @@ test "a few random files are enough to draw every kind of row" {
     "Nothing to release",
   ] {
     expect rows.contains(kind)
+  }
+}
+
+test "a few random files with traffic are enough to show every part of a run" {
+  rows = List
+    .filled_by(8, seed => random_scenario_with_traffic(u32(seed)).1)
+    .map(model => (model.diagram + model.summary()).join("\n"))
+    .join("\n")
+  for part in [
+    "Call #",
+    "Release #",
+    "Run of 1 call\n",
+    " 0 0 - 0 -",
+    "100.00%",
+    "Full links: S",
+    "Cleared 0 random calls",
+    "Cleared 1 random call.",
+    "Cleared 2",
+    ", 1 random call",
+  ] {
+    expect rows.contains(part)
   }
 }
 
