@@ -1,4 +1,5 @@
 // The draw, which decides when random calls are attempted and released.
+import ./lineup { Lineup }
 import ./scenario { RandomCall, Scenario, Seed }
 import ./simulation { Episode, Simulation }
 import ./traffic { Traffic }
@@ -11,7 +12,7 @@ const shares_per_call = 100
 pub type RandomCalls {
   pub readonly seed: Seed,
   pub readonly attempts: Int = 0,
-  pub readonly up: List<RandomCall> = [],  // oldest first
+  pub readonly up: Lineup = Lineup.new(),
 }
 
 // Each case holds a position, among the traffic lines or among the random calls that are up.
@@ -38,7 +39,7 @@ pub fn RandomCalls.step(edit self, scenario: Scenario, edit simulation: Simulati
 
 // Releases every random call, and returns how many there were.
 pub fn RandomCalls.clear(edit self, scenario: Scenario, edit simulation: Simulation) -> Size {
-  cleared = replace(edit @up, [])
+  cleared = replace(edit @up, Lineup.new()).list()
   for call in cleared { _ = simulation.play(scenario, :release(:random(call))) }
   cleared.size
 }

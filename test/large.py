@@ -72,3 +72,21 @@ for a in range(2000):
 counts, last = play(lines + ["call x from S0 to S2000", "call y from S0 to S2000", "release x"])
 assert (counts["CONNECT"], counts["CRANKBACK"], counts["RELEASE"]) == (2000, 1999, 2000)
 assert last == IDLE
+
+
+def run_traffic(lines):
+    """Returns the cells of the last All row, and the output's last line."""
+    Path("in").write_text("\n".join(lines))
+    done = subprocess.run([os.environ["PROGRAM"], "in"], capture_output=True, text=True, check=True)
+    output = done.stdout.splitlines(keepends=True)
+    return [line for line in output if line.startswith("All ")][-1].split(), output[-1]
+
+
+# The longest run on one link agrees with Erlang's B formula.
+blocking = 1
+for circuits in range(1, 25):
+    blocking = 20 * blocking / (circuits + 20 * blocking)
+one_link = ["switch A B", "link A B 24", "route A to B via B", "traffic A to B 20"]
+cells, last = run_traffic(one_link + ["run 1000000", "clear"])
+assert cells[2] == "1000000" and abs(int(cells[3]) / 1_000_000 - blocking) < 0.002, cells
+assert last == IDLE
