@@ -2,7 +2,8 @@
 
 Routes a script of telephone calls across a mesh of switches, hop by hop. When a link is full, the
 setup cranks back to the previous switch, which tries its next choice. The result opens in your
-pager: a ladder diagram of every message, and then a table of link usage.
+pager: a ladder diagram of every message, and then a table of link usage. It can also offer random
+traffic, and report the share of calls that the mesh refuses.
 
     stet build
     tmp/main examples/five-cities.txt                # pages it with $PAGER, or less
@@ -24,8 +25,8 @@ early, it exits with 141, and prints no message.
     call ann from A to C
     release ann
 
-List a switch or a link before a line uses it, and put the calls and releases last. A name is any
-word without a `#`. A switch with no `route` line for a destination has no route to it.
+List a switch or a link before a line uses it, and put the script of calls and releases last. A name
+is any word without a `#`. A switch with no `route` line for a destination has no route to it.
 
 ## The diagram
 That file's call is drawn like this, with an `X` at the switch that cranks back.
@@ -42,6 +43,43 @@ That file's call is drawn like this, with an `X` at the switch that cranks back.
 In the table, each call that a link was **offered** found it **full**, was **cranked back** over it,
 or was **carried** by it. **Peak** is the most circuits seized at once, including those of setups
 that later cranked back.
+
+## Random traffic
+These lines go with the mesh:
+
+    traffic A to C 2.5       # erlangs, to two places, once for each direction and 100,000 in all
+    traffic B to C 0.5
+    seed 7                   # from 1 to 2147483646, and 1 if it's left out
+
+And these go in the script:
+
+    run 1000                 # attempts from 1 to 1000000 random calls, and draws none
+    watch 5                  # the same, but first draws each attempt and release
+    clear                    # releases every random call
+
+Random calls are named #1, #2 and so on, and compete with typed calls for the same circuits. They
+stay up after a run, so the next line meets a loaded network. Each run ends with a report of its own
+attempts. With the mesh above, the first is:
+
+    Run of 1,000 calls
+    From  To  Erlangs  Attempts  Refused  Blocking  Crankbacks  Mean hops
+    A     C      2.50       843      621    73.67%         843       1.00
+    B     C      0.50       157      157   100.00%           0          -
+    All          3.00      1000      778    77.80%         843       1.00
+    Full links: B-C, A-C
+
+**Crankbacks** counts messages, and **Mean hops** is over connected calls. Halves round up, and a
+figure with nothing to divide by is `-`. **Full links** have no free circuit when the run ends.
+
+The same file always gives the same answers, since a run repeats this until its last attempt:
+1. Multiply the seed by 48271. The remainder on dividing by 2147483647 is the new seed.
+2. Line up shares: 100 per erlang for each traffic line, in the file's order, then 100 for each
+   random call that's up, oldest first.
+3. Counting from 0, take share number seed × all shares ÷ 2147483647, rounded down. A traffic line's
+   share attempts a call, and a call's share releases that call.
+
+`examples/alternate-routing.txt` shows alternate routing helping under light load, and hurting in
+overload.
 
 ## What's proved
 These hold for every mesh and script, of the messages that the diagram is drawn from and the counts

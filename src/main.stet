@@ -14,12 +14,22 @@ const piece_bytes = 65_536
 
 // Routes a script of calls across a mesh of switches, and pages the ladder diagram.
 //
-// FILE has lines like these, with the calls and releases last:
+// FILE begins with the mesh, in lines like these:
 //   switch A B C
 //   link A B 2
 //   route A to C via B C
+//   traffic A to C 2.5    offers that many erlangs of random calls, up to 100000 in all
+//   seed 7                picks the random calls, from 1 (the default) to 2147483646
+//
+// Then comes the script:
 //   call ann from A to C
 //   release ann
+//   run 1000              attempts 1 to 1000000 random calls, and reports the blocking
+//   watch 5               does the same, but first draws each attempt and release
+//   clear                 releases every random call, since a run leaves them up
+//
+// examples/alternate-routing.txt shows alternate routing helping under light load, and
+// hurting in overload.
 data Options { file: cli.File }
 
 Options is cli.Cli { file as "FILE" }

@@ -78,6 +78,15 @@ test "a missing file or a wrong command line exits with 2" with scenarios {
   })
 }
 
+test "the help shows each kind of line for random traffic" with scenarios {
+  with_file("", () => {
+    help = run_command("--help").stdout
+    for line in ["traffic A to C 2.5", "seed 7", "run 1000", "watch 5", "clear"] {
+      expect help.contains("\n{line}  ")
+    }
+  })
+}
+
 test "a file that isn't UTF-8 exits with 2, and nothing is drawn" with scenarios {
   with_file("", () => {
     write_file("in", concat(["switch Saint-", [0xc9], "tienne"]))

@@ -494,6 +494,22 @@ test "the example does what its comments say" {
   ]
 }
 
+const alternate_routing: [u8] = embed "../examples/alternate-routing.txt"
+
+test "the example of alternate routing has the blocking that its comments give" {
+  rows = report_lines(scenario.parse(alternate_routing.utf8_lossy()))
+    .filter(line => line.contains("%"))
+    .last_items(13)
+
+  // Each triangle has three rows, and the All row is last.
+  percents = rows[..12].chunks(3).map(three => {
+    three.sum(row => row.words().get(5)?.trim_suffix("%").to_float() else panic("a number")) / 3.0
+  })
+
+  expect percents[..2].map(percent => percent.to_fixed(1)) == ["1.3", "0.7"]
+  expect percents[2..].map(percent => percent.to_fixed(0)) == ["27", "34"]
+}
+
 // Changes one byte of the example, or cuts it off there.
 test "a damaged file is refused or played to its end" (position: u16, new_byte: u8?) {
   var file = copy example
@@ -524,4 +540,12 @@ test "a watch draws each attempt and release, and a run draws none" {
   ]
   expect headings("run 4\nwatch 1") == ["Release #1", "Call #5", "Still up: 2 random calls"]
   expect headings("run 1\ncall x from A to C") == ["Call x", "Still up: x, 1 random call"]
+}
+
+test "a damaged file with traffic is refused or played to its end" (position: u16, new_byte: u8?) {
+  var file = concat([triangle, "call x from A to C\nrun 9\nwatch 5\nclear\nrelease x\n"])
+  index = Int(position) % file.size
+  if new_byte is some(byte) { file[index] = byte } else { file.truncate(index) }
+  parsed = scenario.parse(file.utf8_lossy()) catch _ { return }
+  expect report_lines(parsed).has("Link usage")
 }
