@@ -15,12 +15,34 @@ data Tally {
 
 // There's a tally for each traffic line.
 pub type Blocking { scenario: read Scenario, tallies: List<Tally> }
+  // So no line shows more than 100% blocking.
+  claim every tally in @tallies { 0 <= tally.refused <= tally.attempts }
+
+spec fn has_counted(attempt: Episode, before: Tally, after: Tally) -> Bool {
+  after.attempts == before.attempts + 1
+    and after.refused == before.refused + Int(attempt.outcome == :refused)
+    and after.crankbacks
+      == before.crankbacks + attempt.events.count(event => event is :crankback(_, _))
+    and after.hops == before.hops + if attempt.outcome is :connected(path) { path.size } else { 0 }
+}
 
 pub fn Blocking.new(scenario: Scenario) -> Blocking {
   Blocking { scenario, tallies: List.filled(scenario.traffic.demands.size, Tally {}) }
 }
 
 pub fn Blocking.add(edit self, episode: Episode) {
+  // An attempt is counted once, on its own line, and a release isn't counted.
+  claim @tallies.size == (old @tallies).size
+  claim every at, before in old @tallies {
+    if episode.call is :random(call)
+        and call.demand == at
+        and episode.outcome is :connected(_) | :refused {
+      has_counted(episode, before, @tallies[at])
+    } else {
+      @tallies[at] == before
+    }
+  }
+
   :random(call) = episode.call else panic("a run only has random calls")
   edit tally = @tallies[call.demand]
   match episode.outcome {

@@ -1,7 +1,7 @@
 // The whole text that students scroll through.
 import ./blocking { Blocking }
 import ./ladder { Ladder }
-import ./random_calls { RandomCalls }
+import ./random_calls { RandomCalls, is_in_step }
 import ./scenario { Scenario }
 import ./simulation { Episode, Simulation }
 import ./usage { Usage }
@@ -13,6 +13,8 @@ pub fn print_lines<E>(scenario: Scenario, print: fn(Str) fails E) {
   var random = RandomCalls.new(scenario)
   print(ladder.key)
   for step in scenario.script {
+    invariant is_in_step(random, simulation)
+
     match step {
       :action(action) => {
         episode = simulation.play(scenario, action)
@@ -23,6 +25,8 @@ pub fn print_lines<E>(scenario: Scenario, print: fn(Str) fails E) {
         var blocking = Blocking.new(scenario)
         last = random.attempts + run.attempts
         while random.attempts < last {
+          invariant is_in_step(random, simulation)
+
           episode = random.step(scenario, edit simulation)
           if run.is_watched { draw(diagram, scenario, episode, print) }
           usage.add(episode)

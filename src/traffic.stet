@@ -16,6 +16,19 @@ pub type Traffic {
   share_ends: List<Int> = [],  // how many shares each line and those above it have
   directions: Set<(Id<Switch>, Id<Switch>)> = Set(),
 }
+  claim @total.units == shares_of(@demands) and @total <= 100_000
+  claim @share_ends.size == @demands.size
+  claim every at, end in @share_ends { end == shares_of(@demands[..at + 1]) }
+  claim every later, end in @share_ends {
+    end <= @total.units and every earlier in 0..later { @share_ends[earlier] <= end }
+  }
+
+pub spec fn shares_of(demands: [Demand]) -> Int { demands.sum(demand => demand.amount.units) }
+
+// The share is one of this line's, when all the lines' shares are lined up in order.
+pub spec fn has_share(demands: [Demand], at: Int, share: Int) -> Bool {
+  0 <= at < demands.size and shares_of(demands[..at]) <= share < shares_of(demands[..at + 1])
+}
 
 pub type TrafficError = to_itself | repeated | too_much
 
@@ -37,7 +50,7 @@ pub fn Traffic.add(edit self, demand: Demand) {
   @directions.add((demand.origin, demand.destination))
   @demands.push(demand)
   @total += demand.amount
-  @share_ends.push(@shares())
+  @share_ends.push(@total.units)
 }
 
 // The draw gives a share to each hundredth of an erlang.
@@ -45,5 +58,7 @@ pub fn Traffic.shares(self) -> Int { @total.units }
 
 // Returns the position of the line that has this share, counting both from 0.
 pub fn Traffic.owner_of(self, share: Int) -> Size {
+  claim if 0 <= share < shares_of(@demands) { has_share(@demands, result, share) }
+
   @share_ends.partition_point(end => end <= share)
 }
