@@ -83,7 +83,7 @@ overload.
 
 ## What's proved
 These hold for every mesh and script, of the messages that the diagram is drawn from and the counts
-that fill the table.
+that fill the tables. A call is either a typed one or a random one.
 
 **Circuits**
 - A link never has more circuits seized than its capacity.
@@ -115,10 +115,23 @@ that fill the table.
   nothing.
 - When no call is up, all links are idle.
 
-**The table**
+**The table of link usage**
 - Each link's Offered, Full, Cranked back and Carried count that link's own events, and its Peak is
   the highest count that a setup showed for it.
 - Offered is Full plus Cranked back plus Carried, and Peak is within Capacity.
+
+**Random traffic**
+- Each draw makes the new seed and takes the share that the three steps above give. A traffic line's
+  share attempts a call between that line's switches, with the next number. A call's share releases
+  that call. The calls that have shares are just the random ones that are up, oldest first.
+- A run stops at its last attempt. The seed, the calls that are up and their paths are then the same
+  whether or not it was watched, and whether or not it was split into shorter runs in a row. That's
+  so for a run of any length, and so after each attempt.
+- Neither the draw nor `clear` releases a typed call, or changes its path.
+- `clear` leaves no random call up, counts those that were, and leaves the seed and the numbering
+  alone.
+- When an attempt is counted for a run's report, it's added once, to its own traffic line, with its
+  refusal or its hops, and its crankbacks. A release adds nothing.
 
 ## What's checked at run time
 The program isn't proved never to panic. The proofs say nothing of a run that does. It checks as it
@@ -134,8 +147,11 @@ The proofs start from the mesh and script as they were read, and stop at the mes
   same name, and that each skip gets a row.
 - That each count is printed in its own column, the Busy at end column, and the lines under the
   table.
+- That each of a run's attempts is counted, and the rest of its report: the All row, the percentages
+  and means, and the full links.
 - The pager and the exit codes.
 
-On random meshes, every row of the diagram and every cell of the table is compared with a simple
-model's, which shares no code with the program. `slow/hub.py tmp/main` times a very large mesh, and
-isn't run with the other tests.
+On random meshes, every row of the diagram and every cell of the tables is compared with a simple
+model's, which shares no code with the program. A million calls on one link are compared with
+Erlang's B formula. `slow/hub.py tmp/main` times a very large mesh, and `slow/traffic.py tmp/main`
+the heaviest traffic. Those two aren't run with the other tests.

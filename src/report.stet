@@ -1,8 +1,9 @@
 // The whole text that students scroll through.
 import ./blocking { Blocking }
 import ./ladder { Ladder }
-import ./random_calls { RandomCalls, is_in_step }
-import ./scenario { Scenario }
+import ./random_calls { RandomCalls }
+import ./runs { is_ready, next_state, until }
+import ./scenario { Run, Scenario }
 import ./simulation { Episode, Simulation }
 import ./usage { Usage }
 
@@ -13,7 +14,7 @@ pub fn print_lines<E>(scenario: Scenario, print: fn(Str) fails E) {
   var random = RandomCalls.new(scenario)
   print(ladder.key)
   for step in scenario.script {
-    invariant is_in_step(random, simulation)
+    invariant is_ready(scenario, (random, simulation))
 
     match step {
       :action(action) => {
@@ -21,20 +22,7 @@ pub fn print_lines<E>(scenario: Scenario, print: fn(Str) fails E) {
         draw(diagram, scenario, episode, print)
         usage.add(episode)
       }
-      :run(run) => {
-        var blocking = Blocking.new(scenario)
-        last = random.attempts + run.attempts
-        while random.attempts < last {
-          invariant is_in_step(random, simulation)
-
-          episode = random.step(scenario, edit simulation)
-          if run.is_watched { draw(diagram, scenario, episode, print) }
-          usage.add(episode)
-          blocking.add(episode)
-        }
-
-        print(blocking.report(simulation))
-      }
+      :run(run) => play_run(scenario, run, edit random, edit simulation, edit usage, diagram, print)
       :clear => {
         cleared = random.clear(scenario, edit simulation)
         print("Cleared {cleared.with_noun("random call")}.\n")
@@ -46,6 +34,50 @@ pub fn print_lines<E>(scenario: Scenario, print: fn(Str) fails E) {
   print(usage.table(simulation))
   print(usage.totals())
   print(calls_left_up(scenario, simulation))
+}
+
+fn play_run<E>(
+  scenario: Scenario,
+  run: Run,
+  edit random: RandomCalls,
+  edit simulation: Simulation,
+  edit usage: Usage,
+  diagram: Ladder,
+  print: fn(Str) fails E,
+) {
+  proved require is_ready(scenario, (random, simulation))
+  proved require identical(usage.mesh.links, scenario.mesh.links)
+  claim if succeeds {
+    is_ready(scenario, (random, simulation)) and identical(usage.mesh, (old usage).mesh)
+  }
+
+  // It stops at its last attempt, in a state that doesn't depend on whether it's watched.
+  claim if succeeds {
+    random.attempts == (old random).attempts + run.attempts
+      and identical(
+        until(scenario, (old random, old simulation), random.attempts),
+        some((random, simulation)),
+      )
+  }
+
+  var blocking = Blocking.new(scenario)
+  last = random.attempts + run.attempts
+  while random.attempts < last {
+    invariant is_ready(scenario, (random, simulation)) and random.attempts <= last
+    invariant identical(
+      until(scenario, (random, simulation), last),
+      until(scenario, (old random, old simulation), last),
+    )
+
+    spec before = (random, simulation)
+    episode = random.step(scenario, edit simulation)
+    prove identical(next_state(scenario, before), some((random, simulation)))
+    if run.is_watched { draw(diagram, scenario, episode, print) }
+    usage.add(episode)
+    blocking.add(episode)
+  }
+
+  print(blocking.report(simulation))
 }
 
 fn draw<E>(diagram: Ladder, scenario: Scenario, episode: Episode, print: fn(Str) fails E) {
