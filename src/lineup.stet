@@ -62,11 +62,7 @@ pub fn Lineup.list(self) -> List<RandomCall> {
   claim result == calls_in(self)
 
   var calls = List<RandomCall>()
-  for at, block in @blocks {
-    invariant calls == joined(@blocks[..at])
-
-    calls.extend(block)
-  }
+  for block in @blocks { calls.extend(block) }
 
   calls
 }

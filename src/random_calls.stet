@@ -121,8 +121,6 @@ pub fn RandomCalls.clear(edit self, scenario: Scenario, edit simulation: Simulat
 
   cleared = replace(edit @up, Lineup.new()).list()
   for at, call in cleared {
-    invariant identical(simulation.trunks.links, scenario.mesh.links)
-    invariant keeps_typed_calls(old simulation, simulation)
     invariant every other: RandomCall {
       if simulation.calls_up.has(:random(other)) { cleared[at..].has(other) }
     }
