@@ -125,8 +125,7 @@ that fill the tables. A call is either a typed one or a random one.
   share attempts a call between that line's switches, with the next number. A call's share releases
   that call. The calls that have shares are just the random ones that are up, oldest first.
 - A run stops at its last attempt. The seed, the calls that are up and their paths are then the same
-  whether or not it was watched, and whether or not it was split into shorter runs in a row. That's
-  so for a run of any length, and so after each attempt.
+  whether or not it was watched, and whether or not it was split into shorter runs in a row.
 - Neither the draw nor `clear` releases a typed call, or changes its path.
 - `clear` leaves no random call up, counts those that were, and leaves the seed and the numbering
   alone.
@@ -149,6 +148,7 @@ The proofs start from the mesh and script as they were read, and stop at the mes
   table.
 - That each of a run's attempts is counted, and the rest of its report: the All row, the percentages
   and means, and the full links.
+- That a watch draws each of its calls, alike however it's split, and the line that `clear` prints.
 - The pager and the exit codes.
 
 On random meshes, every row of the diagram and every cell of the tables is compared with a simple
