@@ -1,7 +1,13 @@
 # Notes
 
 ## Open questions
-None.
+**What should a resize do if more circuits are busy than its number?** The ticket says that the
+number applies from that line on, and that no call is released. Together they would break rule 1,
+which is SPEC.md's, and draw "3 of 1 busy". So for now the link keeps its busy circuits, takes no
+new call, and loses a circuit at each release until it's down to the number. That departs from the
+ticket in two ways, for such a resize alone: a second line says so, and until then the diagram shows
+the circuits that the link still has, as in "2 of 2 busy". The other way to keep rule 1 is to refuse
+the resize, but then a link couldn't be taken out of service while it carries a call.
 
 ## Rules that must always hold
 1. A link never has more circuits seized than its capacity.
@@ -19,6 +25,9 @@ None.
     call.
 11. Random calls keep every rule that typed calls keep, and neither the draw nor `clear` ever
     releases a typed call.
+12. A resize never releases a call or changes its path, and it changes no other link.
+13. No call seizes a circuit beyond the number that its link was last given.
+14. A file without a resize gives the same diagram and tables as it did before there were resizes.
 
 ## Other rules
 - The whole file is checked before anything is drawn, and the first mistake is reported by its line.
@@ -48,8 +57,8 @@ None.
 - Wide diagrams may wrap.
 
 ## Other rules, of random traffic
-- `traffic` and `seed` lines belong to the mesh, so they go before the first `call`, `run`, `watch`
-  or `clear`. A `run` or a `watch` needs a traffic line above it, and `clear` doesn't.
+- `traffic` and `seed` lines belong to the mesh, so they go before the first `call`, `run`, `watch`,
+  `clear` or `resize`. A `run` or a `watch` needs a traffic line above it, and the others don't.
 - An amount is digits, perhaps with a point and one or two more, so `.5` and `5.` are mistakes. A
   seed and a number of calls are digits alone. All three may begin with zeros.
 - The line that takes the total past 100,000 erlangs is the mistake.
@@ -61,3 +70,12 @@ None.
   and its full links include those that typed calls fill and those with no circuits.
 - Counts in sentences have commas. Those in tables, in the diagram's rows and in a random call's
   name, such as #1000, have none.
+
+## Other rules, of resizing
+- A resize's number is read as on a `link` line. An unknown switch, two switches with no link, or a
+  bad number is a mistake.
+- A resize prints its line even if the number is the same as before, and names the link in the order
+  of its `link` line.
+- A link that's still shrinking is full. Another resize replaces the number that it's shrinking to.
+- A resize leaves the seed and the numbering of random calls alone.
+- In the table, Capacity is the largest number that the link was given, even if no call met it.
