@@ -84,8 +84,8 @@ fn Blocking.total(self) -> Tally {
 
 fn Blocking.full_links(self, simulation: Simulation) -> Text {
   mesh = @scenario.mesh
-  full =
-    mesh.links.ids().filter(link => simulation.trunks.seized(link) == mesh.links.at(link).capacity)
+  trunks = simulation.trunks
+  full = mesh.links.ids().filter(link => trunks.seized(link) == trunks.capacity(link))
   if full.is_empty() { "none" } else { full.map(link => mesh.link_name(link)).join(", ") }
 }
 

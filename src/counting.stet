@@ -2,7 +2,7 @@
 import idmap { Id, IdMap }
 import ./mesh { Link }
 import ./trace { Event, Setting, connected_path, keeps_rules, path_after }
-import ./trunks { capacity_in, uses }
+import ./trunks { size_in, uses }
 
 pub spec fn setups(events: [Event], link: Id<Link>) -> Int {
   events.count(event => event is :setup(hop, _) and hop.link == link)
@@ -26,13 +26,13 @@ pub spec fn adds_up(links: IdMap<Link>, events: [Event]) -> Bool {
     setups(events, link) == crankbacks(events, link) + connects(events, link)
   })
     and every event in events {
-      if event is :setup(hop, seized) { seized <= capacity_in(links, hop.link) }
+      if event is :setup(hop, seized) { seized <= size_in(links, hop.link) }
     }
 }
 
 pub proof fn finished_setup_adds_up(setting: Setting, events: [Event]) {
   require keeps_rules(setting, events), connected_path(events) == path_after(events)
-  claim adds_up(setting.mesh.links, events)
+  claim adds_up(setting.trunks.links, events)
 
   prove every link: Id<Link> {
     setups(events, link) == crankbacks(events, link) + connects(events, link)

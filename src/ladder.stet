@@ -6,7 +6,7 @@ import ./mesh { Link, Mesh, Switch }
 import ./scenario { Call }
 import ./simulation { Episode }
 import ./trace { Event }
-import ./trunks { Hop, capacity_in }
+import ./trunks { Hop, Trunks }
 
 const label_width = 11
 const min_column_width = 7
@@ -49,8 +49,8 @@ pub fn Ladder.new(mesh: Mesh) -> Ladder {
 }
 
 // Passes the episode's lines to `print` one at a time. Each episode repeats the switches' names, so
-// that they're never far away in a long diagram.
-pub fn Ladder.draw<E>(self, call: Call, episode: Episode, print: fn(Str) fails E) {
+// that they're never far away in a long diagram. `trunks` is as the episode left it.
+pub fn Ladder.draw<E>(self, call: Call, episode: Episode, trunks: Trunks, print: fn(Str) fails E) {
   ends = "from {@mesh.switch_name(call.origin)} to {@mesh.switch_name(call.destination)}"
   print(match episode.outcome {
     :connected(_) | :refused => "Call {call.name} {ends}"
@@ -58,7 +58,7 @@ pub fn Ladder.draw<E>(self, call: Call, episode: Episode, print: fn(Str) fails E
   })
 
   if not episode.events.is_empty() { print(row("", @names, "")) }
-  for event in episode.events { print(@event_row(event)) }
+  for event in episode.events { print(@event_row(event, trunks)) }
 
   origin = @mesh.switch_name(call.origin)
   print(match episode.outcome {
@@ -71,17 +71,17 @@ pub fn Ladder.draw<E>(self, call: Call, episode: Episode, print: fn(Str) fails E
   })
 }
 
-fn Ladder.event_row(self, event: Event) -> Text {
+fn Ladder.event_row(self, event: Event, trunks: Trunks) -> Text {
   // The numbers that students read are the event's count and its own link's capacity.
   claim if event is :setup(hop, seized) | :crankback(hop, seized) | :release(hop, seized) {
-    result.ends_with(", {seized} of {capacity_in(@mesh.links, hop.link)} busy")
+    result.ends_with(", {seized} of {trunks.capacity(hop.link)} busy")
   }
 
   match event {
-    :setup(hop, seized) => @arrow(:setup, hop, "seizes {@load(hop.link, seized)}")
-    :crankback(hop, seized) => @arrow(:crankback, hop, "frees {@load(hop.link, seized)}")
+    :setup(hop, seized) => @arrow(:setup, hop, "seizes {@load(hop.link, seized, trunks)}")
+    :crankback(hop, seized) => @arrow(:crankback, hop, "frees {@load(hop.link, seized, trunks)}")
     :connect(hop) => @arrow(:connect, hop, "")
-    :release(hop, seized) => @arrow(:release, hop, "frees {@load(hop.link, seized)}")
+    :release(hop, seized) => @arrow(:release, hop, "frees {@load(hop.link, seized, trunks)}")
     :link_full(hop) => @obstacle(hop.from, "{@mesh.link_name(hop.link)} is full")
     :out_of_routes(at) => @obstacle(at, "{@mesh.switch_name(at)} has no route left")
     :skipped_refused_link(hop) => @skip(hop, "{@mesh.link_name(hop.link)} has refused")
@@ -104,8 +104,8 @@ fn Ladder.skip(self, hop: Hop, reason: Str) -> Text {
   row("", @rails, "{@mesh.switch_name(hop.from)} skips {@mesh.switch_name(hop.to)}: {reason}")
 }
 
-fn Ladder.load(self, link: Id<Link>, seized: Int) -> Text {
-  "{@mesh.link_name(link)}, {seized} of {@mesh.links.at(link).capacity} busy"
+fn Ladder.load(self, link: Id<Link>, seized: Int, trunks: Trunks) -> Text {
+  "{@mesh.link_name(link)}, {seized} of {trunks.capacity(link)} busy"
 }
 
 fn Ladder.column(self, switch: Id<Switch>) -> Int {

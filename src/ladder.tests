@@ -7,7 +7,7 @@ fn drawn(lines: [Str]) -> Text {
   for step in parsed.script {
     :action(action) = step else panic("these scripts only have calls and releases")
     episode = simulation.play(parsed, action)
-    ladder.draw(parsed.call(episode.call), episode, line => output.push(line))
+    ladder.draw(parsed.call(episode.call), episode, simulation.trunks, line => output.push(line))
   }
 
   output.join("\n")

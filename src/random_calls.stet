@@ -55,12 +55,12 @@ pub fn RandomCalls.new(scenario: Scenario) -> RandomCalls {
 
 // Draws once, and plays the attempt or the release that was drawn.
 pub fn RandomCalls.step(edit self, scenario: Scenario, edit simulation: Simulation) -> Episode {
-  proved require identical(simulation.trunks.links, scenario.mesh.links)
   proved require is_in_step(self, simulation)
-  claim identical(simulation.trunks.links, scenario.mesh.links) and is_in_step(self, simulation)
+  claim identical(simulation.trunks.links, (old simulation).trunks.links)
+  claim is_in_step(self, simulation)
   claim keeps_typed_calls(old simulation, simulation)
   claim changes_only(result.call, old simulation, simulation)
-  claim adds_up(scenario.mesh.links, result.events)
+  claim adds_up(simulation.trunks.links, result.events)
   claim @seed == old @seed * 48_271 % 2_147_483_647
 
   spec share =
@@ -111,9 +111,9 @@ pub fn RandomCalls.step(edit self, scenario: Scenario, edit simulation: Simulati
 
 // Releases every random call, and returns how many there were.
 pub fn RandomCalls.clear(edit self, scenario: Scenario, edit simulation: Simulation) -> Size {
-  proved require identical(simulation.trunks.links, scenario.mesh.links)
   proved require is_in_step(self, simulation)
-  claim identical(simulation.trunks.links, scenario.mesh.links) and is_in_step(self, simulation)
+  claim identical(simulation.trunks.links, (old simulation).trunks.links)
+  claim is_in_step(self, simulation)
   claim every call: RandomCall { not simulation.calls_up.has(:random(call)) }
   claim keeps_typed_calls(old simulation, simulation)
   claim result == calls_in(old @up).size

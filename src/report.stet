@@ -1,8 +1,8 @@
 // The whole text that students scroll through.
 import ./blocking { Blocking }
 import ./ladder { Ladder }
-import ./random_calls { RandomCalls }
-import ./runs { is_ready, next_state, until }
+import ./random_calls { RandomCalls, is_in_step }
+import ./runs { next_state, until }
 import ./scenario { Run, Scenario }
 import ./simulation { Episode, Simulation }
 import ./usage { Usage }
@@ -14,12 +14,12 @@ pub fn print_lines<E>(scenario: Scenario, print: fn(Str) fails E) {
   var random = RandomCalls.new(scenario)
   print(ladder.key)
   for step in scenario.script {
-    invariant is_ready(scenario, (random, simulation))
+    invariant is_in_step(random, simulation)
 
     match step {
       :action(action) => {
         episode = simulation.play(scenario, action)
-        draw(diagram, scenario, episode, print)
+        draw(diagram, scenario, simulation, episode, print)
         usage.add(episode)
       }
       :run(run) => play_run(scenario, run, edit random, edit simulation, edit usage, diagram, print)
@@ -45,10 +45,10 @@ fn play_run<E>(
   diagram: Ladder,
   print: fn(Str) fails E,
 ) {
-  proved require is_ready(scenario, (random, simulation))
-  proved require identical(usage.mesh.links, scenario.mesh.links)
+  proved require is_in_step(random, simulation)
+  proved require identical(usage.mesh.links, simulation.trunks.links)
   claim if succeeds {
-    is_ready(scenario, (random, simulation)) and identical(usage.mesh, (old usage).mesh)
+    is_in_step(random, simulation) and identical(usage.mesh, (old usage).mesh)
   }
 
   // It stops at its last attempt, in a state that doesn't depend on whether it's watched.
@@ -63,7 +63,7 @@ fn play_run<E>(
   var blocking = Blocking.new(scenario)
   last = random.attempts + run.attempts
   while random.attempts < last {
-    invariant is_ready(scenario, (random, simulation)) and random.attempts <= last
+    invariant is_in_step(random, simulation) and random.attempts <= last
     invariant identical(
       until(scenario, (random, simulation), last),
       until(scenario, (old random, old simulation), last),
@@ -72,7 +72,7 @@ fn play_run<E>(
     spec before = (random, simulation)
     episode = random.step(scenario, edit simulation)
     prove identical(next_state(scenario, before), some((random, simulation)))
-    if run.is_watched { draw(diagram, scenario, episode, print) }
+    if run.is_watched { draw(diagram, scenario, simulation, episode, print) }
     usage.add(episode)
     blocking.add(episode)
   }
@@ -80,8 +80,14 @@ fn play_run<E>(
   print(blocking.report(simulation))
 }
 
-fn draw<E>(diagram: Ladder, scenario: Scenario, episode: Episode, print: fn(Str) fails E) {
-  diagram.draw(scenario.call(episode.call), episode, print)
+fn draw<E>(
+  diagram: Ladder,
+  scenario: Scenario,
+  simulation: Simulation,
+  episode: Episode,
+  print: fn(Str) fails E,
+) {
+  diagram.draw(scenario.call(episode.call), episode, simulation.trunks, print)
   print("")
 }
 

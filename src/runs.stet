@@ -30,20 +30,16 @@ pub proof fn splitting_changes_nothing(scenario: Scenario, state: State, pause: 
 
 // Each step attempts a call or releases one, which is why `until` ends.
 pub spec fn next_state(scenario: Scenario, state: State) -> State? {
-  if not is_ready(scenario, state) { return none }
+  if not is_in_step(state.0, state.1) { return none }
   next = try stepped(scenario, state)
   has_attempted = next.0.attempts > state.0.attempts
   has_released = next.0.attempts == state.0.attempts and next.0.up.size < state.0.up.size
   if has_attempted or has_released { next } else { none }
 }
 
-pub spec fn is_ready(scenario: Scenario, state: State) -> Bool {
-  identical(state.1.trunks.links, scenario.mesh.links) and is_in_step(state.0, state.1)
-}
-
 // To a proof, the result is none if the step panics.
 fn stepped(scenario: Scenario, state: State) -> State? {
-  proved require is_ready(scenario, state)
+  proved require is_in_step(state.0, state.1)
 
   var (random, simulation) = copy state
   _ = random.step(scenario, edit simulation)

@@ -16,9 +16,9 @@ pub fn set_up(
   origin: Id<Switch>,
   destination: Id<Switch>,
 ) -> Attempt {
-  proved require identical(trunks.links, mesh.links)
   spec setting = Setting { mesh, trunks: old trunks, origin, destination }
   claim identical(result.trace.setting, setting)
+  claim identical(trunks.links, (old trunks).links)
   claim terminates
 
   // A connected call holds the path that its trace shows, which leads to its destination.

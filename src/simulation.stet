@@ -6,7 +6,7 @@ import ./paths { end_of, has_no_link_twice, is_linked, is_simple_path }
 import ./scenario { Action, Call, CallId, Scenario }
 import ./signaling { is_release }
 import ./trace { Event, Setting, connected_path, keeps_rules, path_after, was_refused }
-import ./trunks { Holding, Hop, Trunks, capacity_in, uses }
+import ./trunks { Holding, Hop, Trunks, size_in, uses }
 
 // A script can't know which calls will be refused, so releasing one of those isn't a mistake.
 pub type Outcome = connected(List<Hop>) | refused | released | nothing_to_release
@@ -81,7 +81,7 @@ pub proof fn direct_circuit_connects(setting: Setting, episode: Episode, route: 
   require is_attempt(setting, episode)
   require listed_routes(setting.mesh, setting.origin, setting.destination).has(route)
   require route.next == setting.destination
-  require setting.trunks.seized(route.link) < capacity_in(setting.mesh.links, route.link)
+  require setting.trunks.seized(route.link) < size_in(setting.trunks.links, route.link)
   claim episode.outcome is :connected(_)
 
   trace.last_link_never_refuses(setting, episode.events, route.link)
@@ -98,10 +98,9 @@ pub fn Simulation.new(scenario: Scenario) -> Simulation {
 }
 
 pub fn Simulation.play(edit self, scenario: Scenario, action: Action) -> Episode {
-  proved require identical(@trunks.links, scenario.mesh.links)
   claim action is :attempt(call) | :release(call) and result.call == call
   claim changes_only(result.call, old self, self)
-  claim adds_up(scenario.mesh.links, result.events)
+  claim identical(@trunks.links, old @trunks.links) and adds_up(@trunks.links, result.events)
 
   // A call is routed between its own two switches, and holds the path that its events show.
   claim if action is :attempt(call) {
@@ -126,7 +125,6 @@ pub fn Simulation.play(edit self, scenario: Scenario, action: Action) -> Episode
 
 fn Simulation.attempt(edit self, scenario: Scenario, call: CallId) -> Episode {
   require not @calls_up.has(call)
-  proved require identical(@trunks.links, scenario.mesh.links)
 
   Call { origin, destination, .. } = scenario.call(call)
   attempt = signaling.set_up(scenario.mesh, edit @trunks, origin, destination)

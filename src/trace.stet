@@ -3,7 +3,7 @@
 import idmap { Id }
 import ./mesh { Link, Mesh, Route, Switch, joins, listed_routes }
 import ./paths { end_of, visits }
-import ./trunks { Hop, Trunks, capacity_in }
+import ./trunks { Hop, Trunks, size_in }
 
 // A message's hop is in the direction that the message goes. `seized` is how many of the link's
 // circuits are seized once it has arrived.
@@ -108,10 +108,10 @@ pub spec fn shows_real_load(setting: Setting, event: Event) -> Bool {
   match event {
     :setup(hop, seized) => {
       seized == setting.trunks.seized(hop.link) + 1
-        and seized <= capacity_in(setting.mesh.links, hop.link)
+        and seized <= size_in(setting.trunks.links, hop.link)
     }
     :crankback(hop, seized) => seized == setting.trunks.seized(hop.link)
-    :link_full(hop) => setting.trunks.seized(hop.link) == capacity_in(setting.mesh.links, hop.link)
+    :link_full(hop) => setting.trunks.seized(hop.link) == setting.trunks.capacity(hop.link)
     :connect(_) | :skipped_refused_link(_) | :skipped_loop(_) | :out_of_routes(_) => true
     :release(_, _) => false  // A setup sends none.
   }
@@ -149,7 +149,7 @@ pub spec fn was_refused(events: [Event], link: Id<Link>) -> Bool {
 pub proof fn last_link_never_refuses(setting: Setting, events: [Event], link: Id<Link>) {
   require keeps_rules(setting, events)
   require joins(setting.mesh.links, link, setting.origin, setting.destination)
-  require setting.trunks.seized(link) < capacity_in(setting.mesh.links, link)
+  require setting.trunks.seized(link) < size_in(setting.trunks.links, link)
   claim not was_refused(events, link)
   claim every hop in path_after(events) { hop.link != link or hop.to == setting.destination }
 

@@ -1,6 +1,6 @@
-// Which circuits are seized, and by which call.
+// How many circuits each link has now, which are seized, and by which call.
 import idmap { Id, IdMap }
-import ./mesh { Link, Switch }
+import ./mesh { Capacity, Link, Switch }
 
 // A link, as something crosses it in one direction.
 pub data Hop { from: Id<Switch>, to: Id<Switch>, link: Id<Link> }
@@ -11,23 +11,33 @@ pub fn Hop.reversed(self) -> Hop { Hop { from: @to, to: @from, link: @link } }
 pub data Holding { path: List<Hop> = [] }
 
 pub type Trunks {
-  pub readonly links: IdMap<Link>,
+  pub readonly links: IdMap<Link>,  // each with the number of circuits that it was last given
   pub readonly holdings: IdMap<Holding> = IdMap.new(),
   counts: Map<Id<Link>, Int> = Map(),  // A link that has never been seized isn't here.
+
+  // The circuits that a link still has beyond its number, because they were busy at a resize.
+  surplus: Map<Id<Link>, Int> = Map(),
 }
   // No link has more circuits seized than its capacity.
-  claim every link: Id<Link> { seized_in(@counts, link) <= capacity_in(@links, link) }
+  claim every link: Id<Link> {
+    count_in(@counts, link) <= size_in(@links, link) + count_in(@surplus, link)
+  }
+  // A link only has a surplus while all of its circuits are busy.
+  claim every link, extra in @surplus {
+    extra > 0 and count_in(@counts, link) == size_in(@links, link) + extra
+  }
   // The seized circuits are exactly those that calls hold.
   claim every link: Id<Link> {
-    seized_in(@counts, link) == @holdings.values.sum(holding => uses(holding.path, link))
+    count_in(@counts, link) == @holdings.values.sum(holding => uses(holding.path, link))
   }
 
 // How many circuits of the link a path takes.
 pub spec fn uses(path: [Hop], link: Id<Link>) -> Int { path.count(hop => hop.link == link) }
 
-spec fn seized_in(counts: Map<Id<Link>, Int>, link: Id<Link>) -> Int { counts.get(link) else 0 }
+spec fn count_in(counts: Map<Id<Link>, Int>, link: Id<Link>) -> Int { counts.get(link) else 0 }
 
-pub spec fn capacity_in(links: IdMap<Link>, link: Id<Link>) -> Int {
+// The number of circuits that the link was last given.
+pub spec fn size_in(links: IdMap<Link>, link: Id<Link>) -> Int {
   if links.has(link) { links.at(link).capacity } else { 0 }
 }
 
@@ -42,8 +52,13 @@ pub spec fn keeps_calls(before: Trunks, after: Trunks, except: Id<Holding>?) -> 
 
 pub fn Trunks.new(take links: IdMap<Link>) -> Trunks { Trunks { links } }
 
+// How many circuits the link has now.
+pub fn Trunks.capacity(self, link: Id<Link>) -> Int {
+  @links.at(link).capacity + (@surplus.get(link) else 0)
+}
+
 pub fn Trunks.seized(self, link: Id<Link>) -> Int {
-  claim if @links.has(link) { 0 <= result <= @links.at(link).capacity }
+  claim if @links.has(link) { 0 <= result <= @capacity(link) }
 
   // Once every call is released, all links are idle.
   claim if @holdings.size() == 0 { result == 0 }
@@ -74,7 +89,7 @@ pub fn Trunks.seize(edit self, holding: Id<Holding>, hop: Hop) -> Bool {
   claim keeps_calls(old self, self, except: holding)
 
   seized = @seized(hop.link)
-  if seized == @links.at(hop.link).capacity { return false }
+  if seized >= @links.at(hop.link).capacity { return false }
   @counts[hop.link] = seized + 1
   @holdings.at(holding).path.push(hop)
   true
@@ -92,6 +107,7 @@ pub fn Trunks.free_last(edit self, holding: Id<Holding>) -> Hop? {
 
   hop = try @holdings.at(holding).path.pop()
   @counts[hop.link] -= 1
+  shrink(edit @surplus, hop.link)
   hop
 }
 
@@ -110,11 +126,25 @@ pub fn Trunks.release(edit self, holding: Id<Holding>) -> List<Hop> {
   released = @holdings.remove(holding) else panic("a call is released once")
   for at, hop in released.path {
     invariant every link: Id<Link> {
-      seized_in(@counts, link) == seized_in(old @counts, link) - uses(released.path[..at], link)
+      count_in(@counts, link) == count_in(old @counts, link) - uses(released.path[..at], link)
     }
 
     @counts[hop.link] -= 1
+    shrink(edit @surplus, hop.link)
   }
 
   released.path
+}
+
+// Gives the link a new number of circuits. If more than that are busy, it keeps them for now.
+pub fn Trunks.resize(edit self, link: Id<Link>, circuits: Capacity) {
+  @links.at(link).capacity = circuits
+  extra = (@counts.get(link) else 0) - circuits
+  if extra > 0 { @surplus[link] = extra } else { _ = @surplus.swap_remove(link) }
+}
+
+// Takes a circuit that was just freed out of service, if its link has a surplus.
+fn shrink(edit surplus: Map<Id<Link>, Int>, link: Id<Link>) {
+  extra = surplus.get(link) else return
+  if extra > 1 { surplus[link] = extra - 1 } else { _ = surplus.swap_remove(link) }
 }

@@ -42,3 +42,47 @@ test "a release frees its own call's circuits and no others" {
   expect trunks.release(short) == [ab]
   expect trunks.seized(ab.link) == 0
 }
+
+test "a resize changes how many calls its own link takes, and no other's" {
+  var (trunks, ab, bc) = chain()
+  first = trunks.open()
+  second = trunks.open()
+  expect trunks.seize(first, bc) and not trunks.seize(second, bc)
+  trunks.resize(bc.link, 2)
+  expect trunks.seize(second, bc)
+  expect trunks.capacity(bc.link) == 2 and trunks.capacity(ab.link) == 2
+
+  trunks.resize(ab.link, 0)
+  third = trunks.open()
+  expect not trunks.seize(third, ab)
+  expect trunks.capacity(ab.link) == 0 and trunks.capacity(bc.link) == 2
+}
+
+test "a link that's resized below its busy count takes no call, and shrinks as it's freed" {
+  var (trunks, ab, _) = chain()
+  first = trunks.open()
+  second = trunks.open()
+  late = trunks.open()
+  expect trunks.seize(first, ab) and trunks.seize(second, ab)
+  trunks.resize(ab.link, 0)
+  expect trunks.path(first) == [ab] and trunks.path(second) == [ab]
+  expect trunks.capacity(ab.link) == 2 and not trunks.seize(late, ab)
+  expect trunks.release(first) == [ab]
+  expect trunks.capacity(ab.link) == 1 and not trunks.seize(late, ab)
+  expect trunks.free_last(second) == ab
+  expect trunks.capacity(ab.link) == 0 and not trunks.seize(late, ab)
+}
+
+test "another resize replaces the number that a link is shrinking to" {
+  var (trunks, ab, _) = chain()
+  first = trunks.open()
+  second = trunks.open()
+  expect trunks.seize(first, ab) and trunks.seize(second, ab)
+  trunks.resize(ab.link, 0)
+  circuits = each(1, 2, 3)
+  trunks.resize(ab.link, circuits)
+  expect trunks.capacity(ab.link) == max(circuits, 2)
+  _ = trunks.release(first)
+  _ = trunks.release(second)
+  expect trunks.capacity(ab.link) == circuits
+}

@@ -5,7 +5,7 @@ import ./counting { adds_up, connects, crankbacks, setups, times_full }
 import ./mesh { Link, Mesh }
 import ./simulation { Episode, Simulation }
 import ./trace { Event }
-import ./trunks { capacity_in }
+import ./trunks { size_in }
 
 data LinkUsage {
   offered: Int = 0,
@@ -25,7 +25,7 @@ pub type Usage {
   claim every _, usage in @links {
     usage.offered == usage.full + usage.cranked_back + usage.carried
   }
-  claim every link, usage in @links { 0 <= usage.peak <= capacity_in(@mesh.links, link) }
+  claim every link, usage in @links { 0 <= usage.peak <= size_in(@mesh.links, link) }
 
 // Each of the link's counts has gone up by its own events. The peak is the highest that they show,
 // if that's higher than it was.
@@ -67,7 +67,7 @@ pub fn Usage.add(edit self, episode: Episode) {
     invariant every link: Id<Link> { @links.has(link) == (old @links).has(link) }
     invariant every link, usage in @links {
       has_counted(episode.events[..at], link, (old @links)[link], usage)
-        and 0 <= usage.peak <= capacity_in(@mesh.links, link)
+        and 0 <= usage.peak <= size_in(@mesh.links, link)
     }
 
     match event {
