@@ -1,5 +1,5 @@
 // The switches, the trunk links between them, and each switch's routes. None of it changes once the
-// script has begun.
+// script has begun, so a link's capacity here is the one that it starts with.
 import idmap { Id, IdMap, ManyToMany, NamedIdMap }
 
 pub type Capacity = Int where it >= 0
@@ -65,6 +65,12 @@ pub fn Mesh.new() -> Mesh { Mesh {} }
 
 pub fn Mesh.find_switch(self, name: Str) -> Id<Switch> {
   @switches.find(name) else fail MeshError.unknown_switch(name)
+}
+
+// The switches may come in either order.
+pub fn Mesh.find_link(self, first: Str, second: Str) -> Id<Link> {
+  @neighbors.get(@find_switch(first), @find_switch(second))
+    else fail MeshError.no_link(first, second)
 }
 
 pub fn Mesh.add_switch(edit self, name: Str) {

@@ -3,7 +3,7 @@ import ./blocking { Blocking }
 import ./ladder { Ladder }
 import ./random_calls { RandomCalls, is_in_step }
 import ./runs { next_state, until }
-import ./scenario { Run, Scenario }
+import ./scenario { Resize, Run, Scenario }
 import ./simulation { Episode, Simulation }
 import ./usage { Usage }
 
@@ -26,6 +26,11 @@ pub fn print_lines<E>(scenario: Scenario, print: fn(Str) fails E) {
       :clear => {
         cleared = random.clear(scenario, edit simulation)
         print("Cleared {cleared.with_noun("random call")}.\n")
+      }
+      :resize(resize) => {
+        simulation.resize(resize)
+        usage.add_resize(resize)
+        print(describe_resize(scenario, simulation, resize))
       }
     }
   }
@@ -89,6 +94,14 @@ fn draw<E>(
 ) {
   diagram.draw(scenario.call(episode.call), episode, simulation.trunks, print)
   print("")
+}
+
+fn describe_resize(scenario: Scenario, simulation: Simulation, resize: Resize) -> Text {
+  Resize { link, circuits } = resize
+  resized = "Resized {scenario.mesh.link_name(link)} to {circuits.with_noun("circuit")}.\n"
+  busy = simulation.trunks.seized(link)
+  if busy <= circuits { return resized }
+  "{resized}It still has {busy.with_noun("busy circuit")}, and shrinks as calls are released.\n"
 }
 
 fn calls_left_up(scenario: Scenario, simulation: Simulation) -> Text {

@@ -1,6 +1,6 @@
-// Reads the teacher's file: a mesh, and then a script of calls, releases and runs.
+// Reads the teacher's file: a mesh, and then a script of calls, releases, runs and resizes.
 import idmap { Id, IdMap }
-import ./mesh { Capacity, Mesh, MeshError, Switch }
+import ./mesh { Capacity, Link, Mesh, MeshError, Switch }
 import ./traffic { Amount, Demand, Erlangs, Traffic, TrafficError, max_erlangs }
 
 pub const max_seed = 2_147_483_646
@@ -17,9 +17,10 @@ pub type CallId = typed(Id<Call>) | random(RandomCall)
 pub type Action = attempt(CallId) | release(CallId)
 
 pub data Run { attempts: RunLength, is_watched: Bool }
+pub data Resize { link: Id<Link>, circuits: Capacity }
 
 // One line of the script.
-pub type Step = action(Action) | run(Run) | clear
+pub type Step = action(Action) | run(Run) | clear | resize(Resize)
 
 // Each typed call is attempted once, and released at most once after that.
 pub type Scenario {
@@ -50,6 +51,7 @@ table Keyword | form: Str                                | describes_mesh: Bool 
   run         | "run CALLS"                              | false
   watch       | "watch CALLS"                            | false
   clear       | "clear"                                  | false
+  resize      | "resize SWITCH SWITCH CIRCUITS"          | false
 }
 
 pub fn parse(text: Str) -> Scenario {
@@ -112,8 +114,8 @@ fn Scenario.add_line(edit self, words: [Str]) {
   }
 
   keyword = Keyword.from_name(first) else fail Mistake {
-    message: "expected switch, link, route, traffic, seed, call, release, run, watch or clear, "
-      + "but found {first}",
+    message: "expected switch, link, route, traffic, seed, call, release, run, watch, clear or "
+      + "resize, but found {first}",
   }
 
   // Otherwise a link would seem to appear partway through the script, but be there all along.
@@ -141,6 +143,12 @@ fn Scenario.add_line(edit self, words: [Str]) {
     (:release, [name]) => @add_release(name)
     (:run | :watch, [count]) => @add_run(count, is_watched: keyword == :watch)
     (:clear, []) => @script.push(:clear)
+    (:resize, [a, b, circuits]) => {
+      @script.push(:resize(Resize {
+        link: @mesh.find_link(a, b),
+        circuits: parse_capacity(circuits),
+      }))
+    }
     else => fail Mistake { message: "expected {keyword.form}" }
   }
 }
@@ -151,6 +159,7 @@ fn Step.keyword(self) -> Keyword {
     :action(:release(_)) => :release
     :run(run) => if run.is_watched { :watch } else { :run }
     :clear => :clear
+    :resize(_) => :resize
   }
 }
 

@@ -10,6 +10,7 @@ fn Scenario.describe_script(self) -> List<Text> {
     :action(:release(:random(_))) => panic("a script only names typed calls")
     :run(run) => "{run.attempts} {if run.is_watched { "drawn" } else { "not drawn" }}"
     :clear => "clear"
+    :resize(resize) => "{@mesh.link_name(resize.link)} gets {resize.circuits}"
   })
 }
 
@@ -78,7 +79,7 @@ test "a name that's used again after its release means the new call" {
 
 test "a line of the wrong shape is shown the right one" {
   expect mistake_in("trunk A B")
-    == "expected switch, link, route, traffic, seed, call, release, run, watch or clear, but found trunk"
+    == "expected switch, link, route, traffic, seed, call, release, run, watch, clear or resize, but found trunk"
   expect mistake_in("switch") == "expected switch NAME..."
   expect mistake_in("link A B") == "expected link SWITCH SWITCH CIRCUITS"
   expect mistake_in("route A to B via") == "expected route SWITCH to SWITCH via NEIGHBOR..."
@@ -89,6 +90,7 @@ test "a line of the wrong shape is shown the right one" {
   expect mistake_in("run") == "expected run CALLS"
   expect mistake_in("watch 5 calls") == "expected watch CALLS"
   expect mistake_in("clear all") == "expected clear"
+  expect mistake_in("resize A B") == "expected resize SWITCH SWITCH CIRCUITS"
   expect mistake_in("switch \u{1b}[2J") == "this line has a control character"
 }
 
@@ -220,4 +222,30 @@ test "a run needs a traffic line, and begins the script" {
 test "clear needs no traffic line, and begins the script too" {
   expect parse("clear").describe_script() == ["clear"]
   expect mistake_in("clear\ntraffic A to B 1") == "traffic and the seed go before the first clear"
+}
+
+test "a resize names its link from either end, and leaves the mesh as it began" {
+  scenario = parse(pair + "switch C\nlink C A 1\nresize A C 0\nresize A B 24\nresize B A 24")
+  expect scenario.describe_script() == ["C-A gets 0", "A-B gets 24", "A-B gets 24"]
+  expect scenario.mesh.links.values.map(link => Int(link.capacity)) == [2, 1]
+}
+
+test "a resize's number is read as on a link line" {
+  word = each("007", "+7", "-0", "9223372036854775807")
+  circuits = parse("switch A B\nlink A B {word}").mesh.links.values[0].capacity
+  expect parse(pair + "resize A B {word}").describe_script() == ["A-B gets {circuits}"]
+
+  bad = each("-1", "1.5", "1,000", "many", "9223372036854775808")
+  expect mistake_in("resize A B {bad}")
+    == "expected from 0 to 9223372036854775807 circuits, but found {bad}"
+}
+
+test "a resize needs two listed switches with a link, and begins the script" {
+  expect mistake_in("resize Z B 1") == "no switch named Z is listed above this line"
+  expect mistake_in("resize A Z 1") == "no switch named Z is listed above this line"
+  expect mistake_in("resize A A 1") == "no link between A and A is listed above this line"
+  expect mistake_in("switch C\nresize A C 1") == "no link between A and C is listed above this line"
+  expect mistake_in("resize A B 1\nswitch C")
+    == "switches, links and routes go before the first resize"
+  expect mistake_in("resize A B 1\nseed 5") == "traffic and the seed go before the first resize"
 }

@@ -3,7 +3,7 @@ import idmap { Id }
 import ./counting { adds_up }
 import ./mesh { Link, Mesh, Route, listed_routes }
 import ./paths { end_of, has_no_link_twice, is_linked, is_simple_path }
-import ./scenario { Action, Call, CallId, Scenario }
+import ./scenario { Action, Call, CallId, Resize, Scenario }
 import ./signaling { is_release }
 import ./trace { Event, Setting, connected_path, keeps_rules, path_after, was_refused }
 import ./trunks { Holding, Hop, Trunks, size_in, uses }
@@ -122,6 +122,8 @@ pub fn Simulation.play(edit self, scenario: Scenario, action: Action) -> Episode
     :release(call) => @release(call)
   }
 }
+
+pub fn Simulation.resize(edit self, resize: Resize) { @trunks.resize(resize.link, resize.circuits) }
 
 fn Simulation.attempt(edit self, scenario: Scenario, call: CallId) -> Episode {
   require not @calls_up.has(call)

@@ -3,11 +3,13 @@ import idmap { Id }
 import unicode
 import ./counting { adds_up, connects, crankbacks, setups, times_full }
 import ./mesh { Link, Mesh }
+import ./scenario { Resize }
 import ./simulation { Episode, Simulation }
 import ./trace { Event }
 import ./trunks { size_in }
 
 data LinkUsage {
+  capacity: Int,  // the largest number of circuits that the link has been given
   offered: Int = 0,
   full: Int = 0,
   cranked_back: Int = 0,
@@ -25,7 +27,7 @@ pub type Usage {
   claim every _, usage in @links {
     usage.offered == usage.full + usage.cranked_back + usage.carried
   }
-  claim every link, usage in @links { 0 <= usage.peak <= size_in(@mesh.links, link) }
+  claim every _, usage in @links { 0 <= usage.peak <= usage.capacity }
 
 // Each of the link's counts has gone up by its own events. The peak is the highest that they show,
 // if that's higher than it was.
@@ -35,6 +37,7 @@ spec fn has_counted(events: [Event], link: Id<Link>, before: LinkUsage, after: L
     and after.cranked_back == before.cranked_back + crankbacks(events, link)
     and after.carried == before.carried + connects(events, link)
     and after.peak == highest(events, link, before.peak)
+    and after.capacity == before.capacity
 }
 
 spec fn highest(events: [Event], link: Id<Link>, at_first: Int) -> Int {
@@ -45,10 +48,22 @@ spec fn highest(events: [Event], link: Id<Link>, at_first: Int) -> Int {
 
 pub fn Usage.new(mesh: Mesh) -> Usage {
   claim every link: Id<Link> {
-    result.links.get(link) == if mesh.links.has(link) { some(LinkUsage {}) } else { none }
+    result.links.get(link)
+      == if mesh.links.has(link) {
+        some(LinkUsage { capacity: size_in(mesh.links, link) })
+      } else {
+        none
+      }
   }
 
-  Usage { mesh, links: Map.of(mesh.links.ids(), link => (link, LinkUsage {})) }
+  links =
+    Map.of(mesh.links.ids(), link => (link, LinkUsage { capacity: mesh.links.at(link).capacity }))
+  Usage { mesh, links }
+}
+
+pub fn Usage.add_resize(edit self, resize: Resize) {
+  edit link = @links[resize.link]
+  link.capacity = max(link.capacity, resize.circuits)
 }
 
 pub fn Usage.add(edit self, episode: Episode) {
@@ -67,7 +82,7 @@ pub fn Usage.add(edit self, episode: Episode) {
     invariant every link: Id<Link> { @links.has(link) == (old @links).has(link) }
     invariant every link, usage in @links {
       has_counted(episode.events[..at], link, (old @links)[link], usage)
-        and 0 <= usage.peak <= size_in(@mesh.links, link)
+        and 0 <= usage.peak <= usage.capacity
     }
 
     match event {
@@ -95,7 +110,7 @@ pub fn Usage.table(self, simulation: Simulation) -> Text {
 
   for link, usage in @links {
     numbers: [Int; 7] = [
-      @mesh.links.at(link).capacity,
+      usage.capacity,
       usage.offered,
       usage.full,
       usage.cranked_back,
