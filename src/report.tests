@@ -8,7 +8,7 @@ fn link_of(a: Int, b: Int) -> Pair { (min(a, b), max(a, b)) }
 
 data ModelLink {
   name: Text,
-  capacity: Int,
+  sizes: List<Int>,  // each number of circuits that it has been given, in order
   offered: Int = 0,
   full: Int = 0,
   cranked_back: Int = 0,
@@ -48,6 +48,12 @@ fn Model.busy(self, link: Pair) -> Int {
   busy
 }
 
+// A link keeps any busy circuits beyond its latest number.
+fn Model.capacity(self, link: Pair) -> Int {
+  sizes = @links[link].sizes
+  max(sizes[sizes.size - 1], @busy(link))
+}
+
 fn Model.column(self, at: Int) -> Int { 11 + @names[..at].sum(name => max(name.size + 2, 7)) }
 
 // Adds a row, a character at a time. `mark` gives those that are drawn over the switches' lines.
@@ -63,7 +69,7 @@ fn Model.draw(edit self, label: Str, note: Str, mark: fn(Int) -> Char?) {
 
 fn Model.send(edit self, label: Str, from: Int, to: Int) {
   link = @links[link_of(from, to)]
-  load = "{link.name}, {@busy(link_of(from, to))} of {link.capacity} busy"
+  load = "{link.name}, {@busy(link_of(from, to))} of {@capacity(link_of(from, to))} busy"
   note = if label == "CONNECT" {
     ""
   } else if label == "SETUP" {
@@ -115,7 +121,7 @@ fn Model.forward(edit self, at: Int, destination: Int) -> Bool {
     }
 
     @links[link].offered += 1
-    if @busy(link) == @links[link].capacity {
+    if @busy(link) == @capacity(link) {
       @links[link].full += 1
       @refused.add(link)
       @obstacle(at, "{@links[link].name} is full")
@@ -236,7 +242,7 @@ fn Model.run(edit self, count: Int, is_watched: Bool) {
   }
 
   @diagram.push("All {figures(@traffic.sum(offered => offered.hundredths), attempts)}")
-  full = @links.filter((pair, link) => @busy(pair) == link.capacity).map((_, link) => link.name)
+  full = @links.filter((pair, _) => @busy(pair) == @capacity(pair)).map((_, link) => link.name)
   @diagram.push("Full links: {if full.is_empty() { "none" } else { full.join(", ") }}")
   @diagram.push("")
 }
@@ -248,6 +254,17 @@ fn Model.clear(edit self) {
   @diagram.push("")
 }
 
+fn Model.resize(edit self, link: Pair, circuits: Int) {
+  @links[link].sizes.push(circuits)
+  @diagram.push("Resized {@links[link].name} to {counted(circuits, "circuit")}.")
+  if @busy(link) > circuits {
+    busy = counted(@busy(link), "busy circuit")
+    @diagram.push("It still has {busy}, and shrinks as calls are released.")
+  }
+
+  @diagram.push("")
+}
+
 // The lines that follow the diagram, with one space between the table's cells.
 fn Model.summary(self) -> List<Text> {
   var lines: List<Text> = [
@@ -255,8 +272,9 @@ fn Model.summary(self) -> List<Text> {
     "Link Capacity Offered Full Cranked back Carried Peak Busy at end",
   ]
   for pair, link in @links {
+    largest = link.sizes.max() else panic("a link line gives a number")
     lines.push(
-      "{link.name} {link.capacity} {link.offered} {link.full} {link.cranked_back} {link.carried} "
+      "{link.name} {largest} {link.offered} {link.full} {link.cranked_back} {link.carried} "
         + "{link.peak} {@busy(pair)}"
     )
   }
@@ -289,7 +307,11 @@ fn random_mesh(edit rng: random.Rng) -> (Text, Model) {
       if rng.below(4) == 0 { continue }
       (first, second) = if rng.below(2) == 0 { (a, b) } else { (b, a) }
       capacity = rng.below(4)
-      model.links[link_of(a, b)] = ModelLink { name: "{names[first]}-{names[second]}", capacity }
+      model.links[link_of(a, b)] = ModelLink {
+        name: "{names[first]}-{names[second]}",
+        sizes: [capacity],
+      }
+
       file.add("link {names[first]} {names[second]} {capacity}\n")
     }
   }
@@ -346,6 +368,34 @@ fn Model.random_traffic(edit self, edit rng: random.Rng) -> Text {
   lines
 }
 
+// Resizes a link, if the mesh has any, and returns that line. Half of the time it's the busiest,
+// since few others have more busy circuits than their new number.
+fn Model.random_resize(edit self, edit rng: random.Rng) -> Text {
+  links = @links.keys()
+  busiest = links.find_max_by(pair => @busy(pair)) else return ""
+  link = links[if rng.below(2) == 0 { busiest } else { rng.below(links.size) }]
+  circuits = rng.below(5)
+  @resize(link, circuits)
+  (first, second) = if rng.below(2) == 0 { link } else { (link.1, link.0) }
+  "resize {@names[first]} {@names[second]} {circuits}\n"
+}
+
+// Plays a run, a watch, a clear, a call or a release, and returns its line.
+fn Model.random_step(edit self, edit rng: random.Rng) -> Text {
+  match rng.below(8) {
+    0 => {
+      @clear()
+      "clear\n"
+    }
+    1..=3 => {
+      (count, is_watched) = (1 + rng.below(12), rng.below(2) == 0)
+      @run(count, is_watched)
+      "{if is_watched { "watch" } else { "run" }} {count}\n"
+    }
+    else => @random_action(edit rng)
+  }
+}
+
 // Returns a random file, and the model after it has played that file's script.
 fn random_scenario(seed: u32) -> (Text, Model) {
   var rng = random.new(seed)
@@ -359,19 +409,19 @@ fn random_scenario_with_traffic(seed: u32) -> (Text, Model) {
   var rng = random.new(seed)
   var (file, model) = random_mesh(edit rng)
   file.add(model.random_traffic(edit rng))
-  for _ in 0..20 {
-    match rng.below(8) {
-      0 => {
-        file.add("clear\n")
-        model.clear()
-      }
-      1..=3 => {
-        (count, is_watched) = (1 + rng.below(12), rng.below(2) == 0)
-        file.add("{if is_watched { "watch" } else { "run" }} {count}\n")
-        model.run(count, is_watched)
-      }
-      else => file.add(model.random_action(edit rng))
-    }
+  for _ in 0..20 { file.add(model.random_step(edit rng)) }
+  (file, model)
+}
+
+// The same, with resizes too.
+fn random_scenario_with_resizes(seed: u32) -> (Text, Model) {
+  var rng = random.new(seed)
+  var (file, model) = random_mesh(edit rng)
+  file.add(model.random_traffic(edit rng))
+  for _ in 0..30 {
+    file.add(
+      if rng.below(3) == 0 { model.random_resize(edit rng) } else { model.random_step(edit rng) }
+    )
   }
 
   (file, model)
@@ -405,6 +455,18 @@ test "every row of the diagram and every cell of the table match a simple model"
 test "random calls and their reports match the model too" (seed: u32) {
   (file, model) = random_scenario_with_traffic(seed)
   expect_as_modeled(file, model)
+}
+
+test "resizes match the model too, and no row has more circuits busy than its link has" (
+  seed: u32,
+) {
+  (file, model) = random_scenario_with_resizes(seed)
+  expect_as_modeled(file, model)
+  for row in model.diagram {
+    if row.words().list().last_items(4) is [busy, "of", capacity, "busy"] {
+      expect busy.to_int() is some(seized) and capacity.to_int() is some(most) and seized <= most
+    }
+  }
 }
 
 // Returns all that's drawn or counted of the calls, without the reports of the runs.
@@ -476,6 +538,21 @@ test "a few random files with traffic are enough to show every part of a run" {
     "Cleared 1 random call.",
     "Cleared 2",
     ", 1 random call",
+  ] {
+    expect rows.contains(part)
+  }
+}
+
+test "a few random files with resizes are enough to shrink busy links" {
+  rows = List
+    .filled_by(8, seed => random_scenario_with_resizes(u32(seed)).1.diagram.join("\n"))
+    .join("\n")
+  for part in [
+    "to 0 circuits.\n\n",
+    "to 4 circuits.\n\n",
+    "to 0 circuits.\nIt still has 1 busy circuit,",
+    "to 1 circuit.\nIt still has",
+    "0 of 0 busy",
   ] {
     expect rows.contains(part)
   }
