@@ -23,10 +23,12 @@ early, it exits with 141, and prints no message.
     route A to C via B C     # for calls to C, A tries B first, and then C itself
     route B to C via C
     call ann from A to C
+    resize B C 3             # gives the link three circuits from here on
     release ann
 
-List a switch or a link before a line uses it, and put the script of calls and releases last. A name
-is any word without a `#`. A switch with no `route` line for a destination has no route to it.
+List a switch or a link before a line uses it, and put the script of calls, releases and resizes
+last. A name is any word without a `#`. A switch with no `route` line for a destination has no route
+to it.
 
 ## The diagram
 That file's call is drawn like this, with an `X` at the switch that cranks back.
@@ -42,7 +44,8 @@ That file's call is drawn like this, with an `X` at the switch that cranks back.
 
 In the table, each call that a link was **offered** found it **full**, was **cranked back** over it,
 or was **carried** by it. **Peak** is the most circuits seized at once, including those of setups
-that later cranked back.
+that later cranked back. **Capacity** is the largest number that the link was given, by its `link`
+line or by a resize.
 
 ## Random traffic
 These lines go with the mesh:
@@ -59,7 +62,7 @@ And these go in the script:
 
 Random calls are named #1, #2 and so on, and compete with typed calls for the same circuits. They
 stay up after a run, so the next line meets a loaded network. Each run ends with a report of its own
-attempts. With the mesh above, the first is:
+attempts. With the mesh above, and no resize, the first is:
 
     Run of 1,000 calls
     From  To  Erlangs  Attempts  Refused  Blocking  Crankbacks  Mean hops
@@ -80,6 +83,25 @@ The same file always gives the same answers, since a run repeats this until its 
 
 `examples/alternate-routing.txt` shows alternate routing helping under light load, and hurting in
 overload.
+
+## Resizing a link
+A `resize` line may go anywhere in the script, any number of times, and its two switches may come in
+either order. Later calls, typed or random, go by the new number, and 0 takes the link out of
+service. So one file can try several sizes:
+
+    run 20000
+    resize A B 24            # prints "Resized A-B to 24 circuits."
+    run 20000
+
+A resize never releases a call, and a link never has more circuits seized than it has. So if more
+are busy than the new number, the link keeps them for now, and the resize says so:
+
+    Resized A-B to 1 circuit.
+    It still has 3 busy circuits, and shrinks as calls are released.
+
+The link is then full, and loses a circuit at each release until it's down to the number. Here those
+releases show "2 of 2 busy", "1 of 1 busy" and then "0 of 1 busy". To start a smaller link without
+the last run's calls, put `clear` before the resize.
 
 ## What's proved
 These hold for every mesh and script, of the messages that the diagram is drawn from and the counts

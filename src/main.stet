@@ -27,6 +27,10 @@ const piece_bytes = 65_536
 //   run 1000              attempts 1 to 1000000 random calls, and reports the blocking
 //   watch 5               does the same, but first draws each attempt and release
 //   clear                 releases every random call, since a run leaves them up
+//   resize A B 24         gives that link 24 circuits from here on, and 0 takes it out of service
+//
+// A resize releases no call. If more circuits are busy than its number, the link takes no
+// new call, and shrinks to that number as its calls are released.
 //
 // examples/alternate-routing.txt shows alternate routing helping under light load, and
 // hurting in overload.

@@ -87,6 +87,12 @@ test "the help shows each kind of line for random traffic" with scenarios {
   })
 }
 
+test "the help shows the resize line" with scenarios {
+  with_file("", () => {
+    expect run_command("--help").stdout.contains("\nresize A B 24  ")
+  })
+}
+
 test "a file that isn't UTF-8 exits with 2, and nothing is drawn" with scenarios {
   with_file("", () => {
     write_file("in", concat(["switch Saint-", [0xc9], "tienne"]))
