@@ -108,10 +108,13 @@ These hold for every mesh and script, of the messages that the diagram is drawn 
 that fill the tables. A call is either a typed one or a random one.
 
 **Circuits**
-- A link never has more circuits seized than its capacity.
+- A link never has more circuits seized than its capacity. That's the number that it was last given,
+  or its busy count while it's still shrinking to that number.
+- No setup seizes a circuit beyond the number that its link was last given.
 - A link is shown as full only when other calls hold all of its circuits.
 - The row of a setup, a crankback or a release ends as in "1 of 2 busy", with the circuits that are
-  then really seized on its link, and that link's capacity.
+  then really seized on its link, and that link's capacity. The first number is never above the
+  second.
 
 **Setups**
 - Each hop is one of its sender's routes to the destination, over a link that joins the two
@@ -137,9 +140,15 @@ that fill the tables. A call is either a typed one or a random one.
   nothing.
 - When no call is up, all links are idle.
 
+**Resizes**
+- A resize gives its link the new number, and no attempt or release changes that number.
+- It releases no call, and changes no call's path, no busy count and no other link's capacity.
+
 **The table of link usage**
 - Each link's Offered, Full, Cranked back and Carried count that link's own events, and its Peak is
   the highest count that a setup showed for it.
+- Capacity starts at the `link` line's number, and rises just when a resize gives that link a larger
+  one.
 - Offered is Full plus Cranked back plus Carried, and Peak is within Capacity.
 
 **Random traffic**
@@ -163,7 +172,8 @@ checks.
 ## What's only tested
 The proofs start from the mesh and script as they were read, and stop at the messages and counts.
 - Reading the file: that the mesh and the script are the ones that it describes, and its mistakes.
-- That each line of the script is played once, in order, and then drawn and counted.
+- That each line of the script is played once, in order, and then drawn and counted, with the
+  capacities that its links have at that point.
 - The drawing, apart from the busy counts: the arrows, marks and names, that no two links have the
   same name, and that each skip gets a row.
 - That each count is printed in its own column, the Busy at end column, and the lines under the
@@ -171,6 +181,7 @@ The proofs start from the mesh and script as they were read, and stop at the mes
 - That each of a run's attempts is counted, and the rest of its report: the All row, the percentages
   and means, and the full links.
 - That a watch draws each of its calls, alike however it's split, and the line that `clear` prints.
+- What a resize prints, and that it leaves the seed and the numbering alone.
 - The pager and the exit codes.
 
 On random meshes, every row of the diagram and every cell of the tables is compared with a simple

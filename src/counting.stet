@@ -20,14 +20,18 @@ pub spec fn connects(events: [Event], link: Id<Link>) -> Int {
   events.count(event => event is :connect(hop) and hop.link == link)
 }
 
-// Each setup over a link is answered by one crankback or one connect, and is within its capacity.
-pub spec fn adds_up(links: IdMap<Link>, events: [Event]) -> Bool {
-  (every link: Id<Link> {
+// Each setup over a link is answered by one crankback or one connect.
+pub spec fn is_balanced(events: [Event]) -> Bool {
+  every link: Id<Link> {
     setups(events, link) == crankbacks(events, link) + connects(events, link)
-  })
-    and every event in events {
-      if event is :setup(hop, seized) { seized <= size_in(links, hop.link) }
-    }
+  }
+}
+
+// Each setup is answered, and is within the number of circuits that its link was last given.
+pub spec fn adds_up(links: IdMap<Link>, events: [Event]) -> Bool {
+  is_balanced(events) and every event in events {
+    if event is :setup(hop, seized) { seized <= size_in(links, hop.link) }
+  }
 }
 
 pub proof fn finished_setup_adds_up(setting: Setting, events: [Event]) {

@@ -5,8 +5,8 @@ import unicode
 import ./mesh { Link, Mesh, Switch }
 import ./scenario { Call }
 import ./simulation { Episode }
-import ./trace { Event }
-import ./trunks { Hop, Trunks }
+import ./trace { Event, fits }
+import ./trunks { Hop, Trunks, capacity_of }
 
 const label_width = 11
 const min_column_width = 7
@@ -51,6 +51,8 @@ pub fn Ladder.new(mesh: Mesh) -> Ladder {
 // Passes the episode's lines to `print` one at a time. Each episode repeats the switches' names, so
 // that they're never far away in a long diagram. `trunks` is as the episode left it.
 pub fn Ladder.draw<E>(self, call: Call, episode: Episode, trunks: Trunks, print: fn(Str) fails E) {
+  proved require fits(trunks, episode.events)
+
   ends = "from {@mesh.switch_name(call.origin)} to {@mesh.switch_name(call.destination)}"
   print(match episode.outcome {
     :connected(_) | :refused => "Call {call.name} {ends}"
@@ -74,7 +76,7 @@ pub fn Ladder.draw<E>(self, call: Call, episode: Episode, trunks: Trunks, print:
 fn Ladder.event_row(self, event: Event, trunks: Trunks) -> Text {
   // The numbers that students read are the event's count and its own link's capacity.
   claim if event is :setup(hop, seized) | :crankback(hop, seized) | :release(hop, seized) {
-    result.ends_with(", {seized} of {trunks.capacity(hop.link)} busy")
+    result.ends_with(", {seized} of {capacity_of(trunks, hop.link)} busy")
   }
 
   match event {

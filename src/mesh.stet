@@ -69,6 +69,12 @@ pub fn Mesh.find_switch(self, name: Str) -> Id<Switch> {
 
 // The switches may come in either order.
 pub fn Mesh.find_link(self, first: Str, second: Str) -> Id<Link> {
+  claim if succeeds {
+    @switches.find(first) is some(a)
+      and @switches.find(second) is some(b)
+      and joins(@links, result, a, b)
+  }
+
   @neighbors.get(@find_switch(first), @find_switch(second))
     else fail MeshError.no_link(first, second)
 }

@@ -5,7 +5,7 @@ import ./lineup { Lineup, calls_in }
 import ./scenario { Call, RandomCall, Scenario, Seed }
 import ./signaling { is_release }
 import ./simulation { Episode, Simulation, changes_only, is_attempt, path_of, setting_of }
-import ./trace { path_after }
+import ./trace { fits, path_after }
 import ./traffic { Traffic, has_share, shares_of }
 
 const multiplier = 48_271
@@ -60,7 +60,7 @@ pub fn RandomCalls.step(edit self, scenario: Scenario, edit simulation: Simulati
   claim is_in_step(self, simulation)
   claim keeps_typed_calls(old simulation, simulation)
   claim changes_only(result.call, old simulation, simulation)
-  claim adds_up(simulation.trunks.links, result.events)
+  claim adds_up(simulation.trunks.links, result.events) and fits(simulation.trunks, result.events)
   claim @seed == old @seed * 48_271 % 2_147_483_647
 
   spec share =

@@ -5,7 +5,8 @@ import ./random_calls { RandomCalls, is_in_step }
 import ./runs { next_state, until }
 import ./scenario { Resize, Run, Scenario }
 import ./simulation { Episode, Simulation }
-import ./usage { Usage }
+import ./trace { fits }
+import ./usage { Usage, covers }
 
 // Plays the script as it prints, so that a long diagram is never held in memory.
 pub fn print_lines<E>(scenario: Scenario, print: fn(Str) fails E) {
@@ -14,7 +15,7 @@ pub fn print_lines<E>(scenario: Scenario, print: fn(Str) fails E) {
   var random = RandomCalls.new(scenario)
   print(ladder.key)
   for step in scenario.script {
-    invariant is_in_step(random, simulation)
+    invariant is_in_step(random, simulation) and covers(usage, simulation.trunks.links)
 
     match step {
       :action(action) => {
@@ -51,9 +52,9 @@ fn play_run<E>(
   print: fn(Str) fails E,
 ) {
   proved require is_in_step(random, simulation)
-  proved require identical(usage.mesh.links, simulation.trunks.links)
+  proved require covers(usage, simulation.trunks.links)
   claim if succeeds {
-    is_in_step(random, simulation) and identical(usage.mesh, (old usage).mesh)
+    is_in_step(random, simulation) and covers(usage, simulation.trunks.links)
   }
 
   // It stops at its last attempt, in a state that doesn't depend on whether it's watched.
@@ -69,6 +70,7 @@ fn play_run<E>(
   last = random.attempts + run.attempts
   while random.attempts < last {
     invariant is_in_step(random, simulation) and random.attempts <= last
+    invariant covers(usage, simulation.trunks.links)
     invariant identical(
       until(scenario, (random, simulation), last),
       until(scenario, (old random, old simulation), last),
@@ -92,6 +94,8 @@ fn draw<E>(
   episode: Episode,
   print: fn(Str) fails E,
 ) {
+  proved require fits(simulation.trunks, episode.events)
+
   diagram.draw(scenario.call(episode.call), episode, simulation.trunks, print)
   print("")
 }

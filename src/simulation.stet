@@ -5,8 +5,8 @@ import ./mesh { Link, Mesh, Route, listed_routes }
 import ./paths { end_of, has_no_link_twice, is_linked, is_simple_path }
 import ./scenario { Action, Call, CallId, Resize, Scenario }
 import ./signaling { is_release }
-import ./trace { Event, Setting, connected_path, keeps_rules, path_after, was_refused }
-import ./trunks { Holding, Hop, Trunks, size_in, uses }
+import ./trace { Event, Setting, connected_path, fits, keeps_rules, path_after, was_refused }
+import ./trunks { Holding, Hop, Trunks, is_resize, size_in, uses }
 
 // A script can't know which calls will be refused, so releasing one of those isn't a mistake.
 pub type Outcome = connected(List<Hop>) | refused | released | nothing_to_release
@@ -101,6 +101,7 @@ pub fn Simulation.play(edit self, scenario: Scenario, action: Action) -> Episode
   claim action is :attempt(call) | :release(call) and result.call == call
   claim changes_only(result.call, old self, self)
   claim identical(@trunks.links, old @trunks.links) and adds_up(@trunks.links, result.events)
+  claim fits(@trunks, result.events)
 
   // A call is routed between its own two switches, and holds the path that its events show.
   claim if action is :attempt(call) {
@@ -123,7 +124,17 @@ pub fn Simulation.play(edit self, scenario: Scenario, action: Action) -> Episode
   }
 }
 
-pub fn Simulation.resize(edit self, resize: Resize) { @trunks.resize(resize.link, resize.circuits) }
+pub fn Simulation.resize(edit self, resize: Resize) {
+  claim is_resize(resize.link, resize.circuits, old @trunks, @trunks)
+
+  // No call is released, or moved to another path.
+  claim every call: CallId {
+    @calls_up.has(call) == (old @calls_up).has(call)
+      and path_of(self, call) == path_of(old self, call)
+  }
+
+  @trunks.resize(resize.link, resize.circuits)
+}
 
 fn Simulation.attempt(edit self, scenario: Scenario, call: CallId) -> Episode {
   require not @calls_up.has(call)

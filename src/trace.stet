@@ -3,7 +3,7 @@
 import idmap { Id }
 import ./mesh { Link, Mesh, Route, Switch, joins, listed_routes }
 import ./paths { end_of, visits }
-import ./trunks { Hop, Trunks, size_in }
+import ./trunks { Hop, Trunks, capacity_of, size_in }
 
 // A message's hop is in the direction that the message goes. `seized` is how many of the link's
 // circuits are seized once it has arrived.
@@ -111,9 +111,18 @@ pub spec fn shows_real_load(setting: Setting, event: Event) -> Bool {
         and seized <= size_in(setting.trunks.links, hop.link)
     }
     :crankback(hop, seized) => seized == setting.trunks.seized(hop.link)
-    :link_full(hop) => setting.trunks.seized(hop.link) == setting.trunks.capacity(hop.link)
+    :link_full(hop) => setting.trunks.seized(hop.link) == capacity_of(setting.trunks, hop.link)
     :connect(_) | :skipped_refused_link(_) | :skipped_loop(_) | :out_of_routes(_) => true
     :release(_, _) => false  // A setup sends none.
+  }
+}
+
+// No message shows more circuits busy than its link has.
+pub spec fn fits(trunks: Trunks, events: [Event]) -> Bool {
+  every event in events {
+    if event is :setup(hop, seized) | :crankback(hop, seized) | :release(hop, seized) {
+      seized <= capacity_of(trunks, hop.link)
+    }
   }
 }
 

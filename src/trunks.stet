@@ -41,6 +41,11 @@ pub spec fn size_in(links: IdMap<Link>, link: Id<Link>) -> Int {
   if links.has(link) { links.at(link).capacity } else { 0 }
 }
 
+// How many circuits the link has now.
+pub spec fn capacity_of(trunks: Trunks, link: Id<Link>) -> Int {
+  size_in(trunks.links, link) + count_in(trunks.surplus, link)
+}
+
 // Every call that was up, apart from `except`, still holds what it held.
 pub spec fn keeps_calls(before: Trunks, after: Trunks, except: Id<Holding>?) -> Bool {
   every other: Id<Holding> {
@@ -52,13 +57,17 @@ pub spec fn keeps_calls(before: Trunks, after: Trunks, except: Id<Holding>?) -> 
 
 pub fn Trunks.new(take links: IdMap<Link>) -> Trunks { Trunks { links } }
 
-// How many circuits the link has now.
 pub fn Trunks.capacity(self, link: Id<Link>) -> Int {
+  claim result == capacity_of(self, link)
+
+  // It's the number that the link was last given, unless more than that are still busy.
+  claim result == max(size_in(@links, link), @seized(link))
+
   @links.at(link).capacity + (@surplus.get(link) else 0)
 }
 
 pub fn Trunks.seized(self, link: Id<Link>) -> Int {
-  claim if @links.has(link) { 0 <= result <= @capacity(link) }
+  claim if @links.has(link) { 0 <= result <= capacity_of(self, link) }
 
   // Once every call is released, all links are idle.
   claim if @holdings.size() == 0 { result == 0 }
@@ -136,8 +145,23 @@ pub fn Trunks.release(edit self, holding: Id<Holding>) -> List<Hop> {
   released.path
 }
 
+// The link has the new number, no other link has changed, and every call holds what it held.
+pub spec fn is_resize(link: Id<Link>, circuits: Int, before: Trunks, after: Trunks) -> Bool {
+  size_in(after.links, link) == circuits
+    and identical(after.holdings, before.holdings)
+    and every other: Id<Link> {
+      after.seized(other) == before.seized(other)
+        and if other != link {
+          size_in(after.links, other) == size_in(before.links, other)
+            and capacity_of(after, other) == capacity_of(before, other)
+        }
+    }
+}
+
 // Gives the link a new number of circuits. If more than that are busy, it keeps them for now.
 pub fn Trunks.resize(edit self, link: Id<Link>, circuits: Capacity) {
+  claim is_resize(link, circuits, old self, self)
+
   @links.at(link).capacity = circuits
   extra = (@counts.get(link) else 0) - circuits
   if extra > 0 { @surplus[link] = extra } else { _ = @surplus.swap_remove(link) }

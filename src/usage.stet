@@ -1,7 +1,7 @@
 // Counts what each link was offered and what became of it, for the table after the diagram.
-import idmap { Id }
+import idmap { Id, IdMap }
 import unicode
-import ./counting { adds_up, connects, crankbacks, setups, times_full }
+import ./counting { connects, crankbacks, is_balanced, setups, times_full }
 import ./mesh { Link, Mesh }
 import ./scenario { Resize }
 import ./simulation { Episode, Simulation }
@@ -28,6 +28,16 @@ pub type Usage {
     usage.offered == usage.full + usage.cranked_back + usage.carried
   }
   claim every _, usage in @links { 0 <= usage.peak <= usage.capacity }
+
+// The link's cell in the Capacity column.
+pub spec fn largest_size(usage: Usage, link: Id<Link>) -> Int {
+  usage.links.get(link)?.capacity else 0
+}
+
+// The Capacity column has kept up with the numbers that these links have been given.
+pub spec fn covers(usage: Usage, links: IdMap<Link>) -> Bool {
+  every link: Id<Link> { size_in(links, link) <= largest_size(usage, link) }
+}
 
 // Each of the link's counts has gone up by its own events. The peak is the highest that they show,
 // if that's higher than it was.
@@ -62,12 +72,27 @@ pub fn Usage.new(mesh: Mesh) -> Usage {
 }
 
 pub fn Usage.add_resize(edit self, resize: Resize) {
-  edit link = @links[resize.link]
-  link.capacity = max(link.capacity, resize.circuits)
+  // Capacity rises to the new number if that's larger, and no other cell changes.
+  claim every link, before in old @links {
+    capacity = if link == resize.link {
+      max(before.capacity, resize.circuits)
+    } else {
+      before.capacity
+    }
+
+    @links.get(link) == LinkUsage { ..before, capacity }
+  }
+
+  edit usage = @links[resize.link]
+  usage.capacity = max(usage.capacity, resize.circuits)
 }
 
 pub fn Usage.add(edit self, episode: Episode) {
-  proved require adds_up(@mesh.links, episode.events)
+  proved require is_balanced(episode.events)
+  proved require every event in episode.events {
+    if event is :setup(hop, seized) { seized <= largest_size(self, hop.link) }
+  }
+
   claim every link, before in old @links {
     @links.get(link) is some(after) and has_counted(episode.events, link, before, after)
   }
