@@ -1,5 +1,5 @@
 #!/usr/bin/env python3
-"""Runs the built program on a long script, a dense mesh and a long path."""
+"""Runs the built program on a long script, a dense mesh, a long path and many resizes."""
 import itertools
 import os
 import random
@@ -89,4 +89,23 @@ for circuits in range(1, 25):
 one_link = ["switch A B", "link A B 24", "route A to B via B", "traffic A to B 20"]
 cells, last = run_traffic(one_link + ["run 1000000", "clear"])
 assert cells[2] == "1000000" and abs(int(cells[3]) / 1_000_000 - blocking) < 0.002, cells
+assert last == IDLE
+
+# So does the same run once a link that was larger, and busy, has been resized to that number.
+one_link[1] = "link A B 9223372036854775807"
+cells, last = run_traffic(one_link + ["run 1000", "resize B A 0", "resize A B 24", "run 1000000"])
+assert cells[2] == "1000000" and abs(int(cells[3]) / 1_000_000 - blocking) < 0.002, cells
+assert last.startswith("Still up:") and int(last.split()[2]) <= 24, last
+
+# A link is resized before each of 20,000 calls, often to fewer circuits than are busy.
+lines = full_mesh(10, lambda _: 2)
+for call in range(20_000 + 80):
+    lines.append("resize S{} S{} {}".format(*rng.sample(range(10), 2), rng.randrange(4)))
+    if call >= 80:
+        lines.append(f"release c{call - 80}")
+    if call < 20_000:
+        lines.append("call c{} from S{} to S{}".format(call, *rng.sample(range(10), 2)))
+counts, last = play(lines)
+assert counts["Resized"] == 20_080 and counts["It"] > 1000
+assert counts["SETUP"] - counts["CRANKBACK"] == counts["CONNECT"] == counts["RELEASE"]
 assert last == IDLE
