@@ -57,6 +57,12 @@ fn play_run<E>(
     is_in_step(random, simulation) and covers(usage, simulation.trunks.links)
   }
 
+  // A run resizes nothing.
+  claim if succeeds {
+    identical(simulation.trunks.links, (old simulation).trunks.links)
+      and identical(usage.mesh, (old usage).mesh)
+  }
+
   // It stops at its last attempt, in a state that doesn't depend on whether it's watched.
   claim if succeeds {
     random.attempts == (old random).attempts + run.attempts
