@@ -108,13 +108,13 @@ These hold for every mesh and script, of the messages that the diagram is drawn 
 that fill the tables. A call is either a typed one or a random one.
 
 **Circuits**
-- A link never has more circuits seized than its capacity. That's the number that it was last given,
-  or its busy count while it's still shrinking to that number.
-- No setup seizes a circuit beyond the number that its link was last given.
-- A link is shown as full only when other calls hold all of its circuits.
-- The row of a setup, a crankback or a release ends as in "1 of 2 busy", with the circuits that are
-  then really seized on its link, and that link's capacity. The first number is never above the
-  second.
+- No setup seizes a circuit beyond its link's size, which is the number on the link's latest `link`
+  or `resize` line. So a link has more busy circuits than its size only while it's shrinking after a
+  resize.
+- A setup finds a link full only when other calls hold all of its circuits.
+- The row of a setup, a crankback or a release ends as in "1 of 2 busy". The first number is the
+  circuits that are then really seized on its link. The second is the link's size, or the busy count
+  again while the link is shrinking.
 
 **Setups**
 - Each hop is one of its sender's routes to the destination, over a link that joins the two
@@ -125,8 +125,9 @@ that fill the tables. A call is either a typed one or a random one.
 - Within one setup, a link that was full or was cranked back over is never offered the call again.
 - No switch appears twice in a call's path, and a connected call's path runs unbroken from its
   origin to its destination. A connect comes back over each hop of it, in order.
-- A transit switch cranks back when it meets a full link or runs out of routes, and only then. The
-  crankback returns to the switch that sent the setup, over the same link.
+- A switch partway along the path cranks back when it meets a full link, even if it has other
+  routes, or when it runs out of routes, and only then. The crankback returns to the switch that
+  sent the setup, over the same link.
 - A call is refused only when each of its originating switch's routes has refused it, and then it
   keeps no circuit. It's never refused if one of those routes has a free circuit straight to the
   destination.
@@ -141,8 +142,8 @@ that fill the tables. A call is either a typed one or a random one.
 - When no call is up, all links are idle.
 
 **Resizes**
-- A resize gives its link the new number, and no attempt or release changes that number.
-- It releases no call, and changes no call's path, no busy count and no other link's capacity.
+- A resize gives its link the new size, and no attempt or release changes a link's size.
+- A resize releases no call, and changes no call's path, no busy count and no other link.
 
 **The table of link usage**
 - Each link's Offered, Full, Cranked back and Carried count that link's own events, and its Peak is
@@ -174,8 +175,8 @@ The proofs start from the mesh and script as they were read, and stop at the mes
 - Reading the file: that the mesh and the script are the ones that it describes, and its mistakes.
 - That each line of the script is played once, in order, and then drawn and counted, with the
   capacities that its links have at that point.
-- The drawing, apart from the busy counts: the arrows, marks and names, that no two links have the
-  same name, and that each skip gets a row.
+- The drawing, apart from the busy counts: the arrows, marks, names and wording, that no two links
+  have the same name, and that each message and skip gets a row.
 - That each count is printed in its own column, the Busy at end column, and the lines under the
   table.
 - That each of a run's attempts is counted, and the rest of its report: the All row, the percentages
