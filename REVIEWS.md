@@ -50,3 +50,46 @@ NOTES.md or README.md gives each of these as a rule, and the program follows it.
 - Large input, each under 3 s: 100,000 erlangs on a link that's then taken out of service, 50,000
   resizes among short runs, 300,000 typed calls, a million calls on 30 fully linked switches, and a
   path through 3,000 switches.
+
+## 2027-01-07, a second review, of 53ffedf
+No new bug was found. The one above is still there: that file went on computing after `q` and
+Ctrl-C. Closing the terminal or `kill` does end it.
+
+### For the owner to decide
+1. **A diagram that's wide but short can't be unwrapped as its key says.** Wrapping is allowed, but
+   the key's cure is "type -S and Enter". When the whole output fits on one screen, `less` prints it
+   and exits, so the shell gets those keys and answers "-S: command not found". This file does it on
+   a terminal of 80 by 24, with LESS and PAGER unset. README.md's `PAGER='less -S'` works, but the
+   key doesn't mention it.
+
+       switch Aberdeen Birmingham Cambridge Doncaster Edinburgh Folkestone Glasgow
+       link Aberdeen Glasgow 1
+       route Aberdeen to Glasgow via Glasgow
+       call a from Aberdeen to Glasgow
+
+2. **A file's first run understates blocking, with no resize or `clear` at all.** This widens item 3
+   above. With 500 erlangs on 450 circuits, a first `run 1000` reports 0.00% and a second 6.20%,
+   where Erlang's B formula gives 11.39%. The counts follow the draw, since the links begin idle.
+   But a student could take the link for large enough, and only a comment in
+   examples/alternate-routing.txt hints at a run to load the links first.
+
+On item 1 of the first review: the traffic ticket (19b4012) already settled that "a transit switch
+cranks back at once at a full link". So all that's open is whether a link of 0 circuits is different.
+
+### What was tried
+- 12,000 files with a line moved, repeated or commented out, or a word changed, added or dropped,
+  against a separately written checker of the file's rules. It refused 10,004, and the program
+  refused just those, at the same line and with nothing drawn. Switches had names like `All`, `none`,
+  `-`, `>` and `{x}`.
+- 2,000 scripts without a resize against a build of 5abc137, from before resizes, and 2,000 with
+  resizes against a release build. The output was the same, byte for byte. Splitting the latter's
+  runs and changing which were watched changed no typed call, resize, `clear` or link usage.
+- The blocking against theory: one link at seven loads from 0.01 to 100,000 erlangs, each with four
+  seeds that include both limits, and three streams that share two links. All were within 0.2 of a
+  percentage point. The comments in both examples match their output.
+- In `less`: Ctrl-C, Ctrl-Z and `fg`, jumping to the end of `watch 1000000`, and reading on after
+  six idle minutes. Input from `/dev/stdin` while paging. Output that's closed, non-blocking or
+  stalled for a minute, and odd file names.
+- A million calls in overload or to a switch that resizes have cut off, on 8 to 30 fully linked
+  switches, and in overload on grids of 36 and 100. Each took under 8 s. Twenty million calls at
+  100,000 erlangs took 44 s and 28 MB.
