@@ -3,6 +3,7 @@
 import os
 import pty
 import subprocess
+import time
 from pathlib import Path
 
 PROGRAM = os.environ["PROGRAM"]
@@ -39,3 +40,10 @@ assert Path("paged").read_text() == "Time runs down the page.\n"
 
 code, message = run_on_terminal("cat > paged; exit 9")
 assert code == 3 and "couldn't show the diagram" in message, (code, message)
+
+# The pager is quit while most of a hundred long runs are still to come.
+sweep = "".join(f"resize A B {size}\nrun 1000000\n" for size in range(1, 101))
+one_link = "switch A B\nlink A B 20\nroute A to B via B\ntraffic A to B 16.6\n"
+Path("in").write_text(one_link + "watch 300\n" + sweep)
+assert run_on_terminal("head -n 1 > paged; sleep 1; touch quit") == (0, "")
+assert time.time() - Path("quit").stat().st_mtime < 1.5, "the command ends with the pager"
