@@ -28,6 +28,7 @@ the resize, but then a link couldn't be taken out of service while it carries a 
 12. A resize never releases a call or changes its path, and it changes no other link.
 13. No call seizes a circuit beyond the number that its link was last given.
 14. A file without a resize gives the same diagram and tables as it did before there were resizes.
+15. Once the pager has been quit, the command ends promptly, whatever is left of the script.
 
 ## Other rules
 - The whole file is checked before anything is drawn, and the first mistake is reported by its line.

@@ -6,11 +6,9 @@ import cli
 import io
 import system
 import user
+import ./outbox { Outbox }
 import ./report
 import ./scenario { Scenario }
-
-// Each piece that's sent to the pager costs a system call.
-const piece_bytes = 65_536
 
 // Routes a script of calls across a mesh of switches, and pages the ladder diagram.
 //
@@ -40,17 +38,9 @@ Options is cli.Cli { file as "FILE" }
 
 fn page(scenario: Scenario) {
   user.any_pager(add => {
-    var piece = ""
-    report.print_lines(scenario, line => {
-      piece.add(line)
-      piece.push('\n')
-      if piece.size >= piece_bytes {
-        add(piece)
-        piece.clear()
-      }
-    })
-
-    add(piece)
+    var outbox = Outbox.new()
+    report.play(scenario, progress => outbox.add(progress, add))
+    outbox.flush(add)
   })
 }
 

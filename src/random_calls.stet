@@ -109,14 +109,23 @@ pub fn RandomCalls.step(edit self, scenario: Scenario, edit simulation: Simulati
   }
 }
 
-// Releases every random call, and returns how many there were.
-pub fn RandomCalls.clear(edit self, scenario: Scenario, edit simulation: Simulation) -> Size {
+// Releases every random call, and returns how many there were. After each, it passes `on_release`
+// the number of its events, and stops if that fails.
+pub fn RandomCalls.clear<E>(
+  edit self,
+  scenario: Scenario,
+  edit simulation: Simulation,
+  on_release: fn(Size) fails E,
+) -> Size {
   proved require is_in_step(self, simulation)
   claim identical(simulation.trunks.links, (old simulation).trunks.links)
-  claim is_in_step(self, simulation)
-  claim every call: RandomCall { not simulation.calls_up.has(:random(call)) }
+  claim if succeeds { is_in_step(self, simulation) }
+  claim if succeeds {
+    every call: RandomCall { not simulation.calls_up.has(:random(call)) }
+  }
+
   claim keeps_typed_calls(old simulation, simulation)
-  claim result == calls_in(old @up).size
+  claim if succeeds { result == calls_in(old @up).size }
   claim @seed == old @seed and @attempts == old @attempts
 
   cleared = replace(edit @up, Lineup.new()).list()
@@ -125,7 +134,7 @@ pub fn RandomCalls.clear(edit self, scenario: Scenario, edit simulation: Simulat
       if simulation.calls_up.has(:random(other)) { cleared[at..].has(other) }
     }
 
-    _ = simulation.play(scenario, :release(:random(call)))
+    on_release(simulation.play(scenario, :release(:random(call))).events.size)
   }
 
   cleared.size

@@ -8,38 +8,43 @@ import ./simulation { Episode, Simulation }
 import ./trace { fits }
 import ./usage { Usage, covers }
 
-// Plays the script as it prints, so that a long diagram is never held in memory.
-pub fn print_lines<E>(scenario: Scenario, print: fn(Str) fails E) {
+// `played` has the number of events of an attempt or a release, in a run or a `clear`. Those can go
+// on for long without a line, and this gives the caller its turn meanwhile.
+pub type Progress = line(Str) | played(events: Size)
+
+// Plays the script as it prints, so that a long diagram is never held in memory. It stops if `tell`
+// fails.
+pub fn play<E>(scenario: Scenario, tell: fn(Progress) fails E) {
   diagram = Ladder.new(scenario.mesh)
   var simulation = Simulation.new(scenario), usage = Usage.new(scenario.mesh)
   var random = RandomCalls.new(scenario)
-  print(ladder.key)
+  tell(:line(ladder.key))
   for step in scenario.script {
     invariant is_in_step(random, simulation) and covers(usage, simulation.trunks.links)
 
     match step {
       :action(action) => {
         episode = simulation.play(scenario, action)
-        draw(diagram, scenario, simulation, episode, print)
+        draw(diagram, scenario, simulation, episode, tell)
         usage.add(episode)
       }
-      :run(run) => play_run(scenario, run, edit random, edit simulation, edit usage, diagram, print)
+      :run(run) => play_run(scenario, run, edit random, edit simulation, edit usage, diagram, tell)
       :clear => {
-        cleared = random.clear(scenario, edit simulation)
-        print("Cleared {cleared.with_noun("random call")}.\n")
+        cleared = random.clear(scenario, edit simulation, events => tell(:played(events)))
+        tell(:line("Cleared {cleared.with_noun("random call")}.\n"))
       }
       :resize(resize) => {
         simulation.resize(resize)
         usage.add_resize(resize)
-        print(describe_resize(scenario, simulation, resize))
+        tell(:line(describe_resize(scenario, simulation, resize)))
       }
     }
   }
 
-  print("Link usage")
-  print(usage.table(simulation))
-  print(usage.totals())
-  print(calls_left_up(scenario, simulation))
+  tell(:line("Link usage"))
+  tell(:line(usage.table(simulation)))
+  tell(:line(usage.totals()))
+  tell(:line(calls_left_up(scenario, simulation)))
 }
 
 fn play_run<E>(
@@ -49,7 +54,7 @@ fn play_run<E>(
   edit simulation: Simulation,
   edit usage: Usage,
   diagram: Ladder,
-  print: fn(Str) fails E,
+  tell: fn(Progress) fails E,
 ) {
   proved require is_in_step(random, simulation)
   proved require covers(usage, simulation.trunks.links)
@@ -85,12 +90,13 @@ fn play_run<E>(
     spec before = (random, simulation)
     episode = random.step(scenario, edit simulation)
     prove identical(next_state(scenario, before), some((random, simulation)))
-    if run.is_watched { draw(diagram, scenario, simulation, episode, print) }
+    if run.is_watched { draw(diagram, scenario, simulation, episode, tell) }
     usage.add(episode)
     blocking.add(episode)
+    tell(:played(episode.events.size))
   }
 
-  print(blocking.report(simulation))
+  tell(:line(blocking.report(simulation)))
 }
 
 fn draw<E>(
@@ -98,12 +104,12 @@ fn draw<E>(
   scenario: Scenario,
   simulation: Simulation,
   episode: Episode,
-  print: fn(Str) fails E,
+  tell: fn(Progress) fails E,
 ) {
   proved require fits(simulation.trunks, episode.events)
 
-  diagram.draw(scenario.call(episode.call), episode, simulation.trunks, print)
-  print("")
+  diagram.draw(scenario.call(episode.call), episode, simulation.trunks, line => tell(:line(line)))
+  tell(:line(""))
 }
 
 fn describe_resize(scenario: Scenario, simulation: Simulation, resize: Resize) -> Text {

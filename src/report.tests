@@ -429,7 +429,7 @@ fn random_scenario_with_resizes(seed: u32) -> (Text, Model) {
 
 fn report_lines(parsed: Scenario) -> List<Text> {
   var output = ""
-  print_lines(parsed, line => output.add("{line}\n"))
+  play(parsed, progress => if progress is :line(line) { output.add("{line}\n") })
   output.lines().map(line => "{line}")
 }
 
@@ -617,6 +617,16 @@ test "a watch draws each attempt and release, and a run draws none" {
   ]
   expect headings("run 4\nwatch 1") == ["Release #1", "Call #5", "Still up: 2 random calls"]
   expect headings("run 1\ncall x from A to C") == ["Call x", "Still up: x, 1 random call"]
+}
+
+test "a run and a clear tell of each call as they go, though they draw none" {
+  var played = List<Int>()
+  play(scenario.parse(triangle + "run 5\nclear"), progress => {
+    if progress is :played(events) { played.push(events) }
+  })
+
+  // These are the rows of `watch 5`, and then the hops of the two calls that it leaves up.
+  expect played == [4, 5, 5, 5, 2, 4, 1, 2]
 }
 
 test "a damaged file with traffic is refused or played to its end" (position: u16, new_byte: u8?) {
