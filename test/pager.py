@@ -47,3 +47,10 @@ one_link = "switch A B\nlink A B 20\nroute A to B via B\ntraffic A to B 16.6\n"
 Path("in").write_text(one_link + "watch 300\n" + sweep)
 assert run_on_terminal("head -n 1 > paged; sleep 1; touch quit") == (0, "")
 assert time.time() - Path("quit").stat().st_mtime < 1.5, "the command ends with the pager"
+
+# A reader that wants only the first report has it, and is gone, long before the last run.
+Path("in").write_text(one_link + sweep)
+pipeline = '{ "$PROGRAM" in; echo $? > code; } | head -n 12'
+done = subprocess.run(["timeout", "30", "sh", "-c", pipeline], capture_output=True, text=True)
+assert "Run of 1,000,000 calls\n" in done.stdout, "the first report doesn't wait for the others"
+assert (done.returncode, Path("code").read_text(), done.stderr) == (0, "141\n", "")
