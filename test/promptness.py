@@ -6,6 +6,7 @@ Each has a short opening, and then a tail that spends its time in one of the way
 import os
 import pty
 import random
+import select
 import subprocess
 import time
 from contextlib import contextmanager
@@ -55,13 +56,13 @@ def running(lines, **options):
 
 
 @contextmanager
-def on_terminal(lines, pager):
+def on_terminal(lines, pager_command):
     """Yields the command, and the end of the terminal from which its screen is read."""
-    controller, terminal = pty.openpty()
-    env = {**os.environ, "PAGER": pager, "TERM": "xterm"}
-    with running(lines, stdin=terminal, stdout=terminal, env=env) as command:
+    controller, device = pty.openpty()
+    env = {**os.environ, "PAGER": pager_command, "TERM": "xterm"}
+    with running(lines, stdin=device, stdout=device, env=env) as command:
         yield command, controller
-    os.close(terminal)
+    os.close(device)
     os.close(controller)
 
 
@@ -74,17 +75,67 @@ def becomes_true(seconds, condition):
     return True
 
 
-def check_quitting(name, lines, pager):
+def check_quitting(name, lines, stand_in):
     """The command ends with the pager, quietly and with 0."""
     Path("quit").unlink(missing_ok=True)
-    with on_terminal(lines, f"{pager}; touch quit") as (command, _):
-        assert becomes_true(30, Path("quit").exists), (name, pager)
+    with on_terminal(lines, f"{stand_in}; touch quit") as (command, _):
+        assert becomes_true(30, Path("quit").exists), (name, stand_in)
         has_ended = becomes_true(ABOUT_A_SECOND, lambda: command.poll() is not None)
-        assert has_ended, f"it went on with {name} after `{pager}` ended"
-        assert (command.returncode, command.stderr.read()) == (0, b""), (name, pager)
+        assert has_ended, f"it went on with {name} after `{stand_in}` ended"
+        assert (command.returncode, command.stderr.read()) == (0, b""), (name, stand_in)
+
+
+def check_arrival(name, start, tail, reader):
+    """All that the script's start draws or reports is there to read while its tail goes on."""
+    began = time.monotonic()
+    with running(start, stdout=subprocess.PIPE) as alone:
+        ready = alone.stdout.read().partition(b"Link usage\n")[0]
+    assert ready.startswith(b"Time runs"), ready
+    seconds = time.monotonic() - began + ABOUT_A_SECOND
+
+    arrived = bytearray()
+    with reader(start + tail) as source:
+
+        def has_arrived():
+            if select.select([source], [], [], 0)[0]:
+                arrived.extend(os.read(source, len(ready)).replace(b"\r", b""))
+            return len(arrived) >= len(ready)
+
+        assert becomes_true(seconds, has_arrived), f"{name} kept the {reader.__name__} waiting"
+    assert arrived.startswith(ready), (name, reader.__name__, arrived)
+
+
+@contextmanager
+def pager(lines):
+    with on_terminal(lines, "cat") as (_, screen):
+        yield screen
+
+
+@contextmanager
+def terminal(lines):
+    with on_terminal(lines, "") as (_, screen):
+        yield screen
+
+
+@contextmanager
+def pipe(lines):
+    with running(lines, stdout=subprocess.PIPE) as command:
+        yield command.stdout.fileno()
+
+
+@contextmanager
+def file(lines):
+    with open("out", "wb") as written, open("out", "rb") as read, running(lines, stdout=written):
+        yield read.fileno()
 
 
 # The pager is quit at once, or later with nothing read, or later with everything read.
-for pager in ["true", "sleep {:.2f}", "timeout --foreground {:.2f} cat > /dev/null"]:
+for stand_in in ["true", "sleep {:.2f}", "timeout --foreground {:.2f} cat > /dev/null"]:
     for name, start, tail in scripts():
-        check_quitting(name, start + tail, pager.format(rng.uniform(0.1, 0.6)))
+        check_quitting(name, start + tail, stand_in.format(rng.uniform(0.1, 0.6)))
+
+# What's ready comes at the very beginning, or after a run that has already taken a while.
+for reader in [pager, terminal, pipe, file]:
+    for name, start, tail in scripts():
+        check_arrival(name, start, tail, reader)
+        check_arrival(name, start + ["run 30" if "slow" in name else "run 50000"], tail, reader)
