@@ -29,6 +29,7 @@ the resize, but then a link couldn't be taken out of service while it carries a 
 13. No call seizes a circuit beyond the number that its link was last given.
 14. A file without a resize gives the same diagram and tables as it did before there were resizes.
 15. Once the pager has been quit, the command ends promptly, whatever is left of the script.
+16. What's ready to be read is never kept waiting for later runs.
 
 ## Other rules
 - The whole file is checked before anything is drawn, and the first mistake is reported by its line.

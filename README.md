@@ -10,8 +10,9 @@ traffic, and report the share of calls that the mesh refuses.
     tmp/main examples/five-cities.txt > ladder.txt   # saves it
     PAGER='less -S' tmp/main wide-mesh.txt           # scrolls sideways, so that rows don't wrap
 
-Quitting the pager ends the command with 0, even partway through a run. While the pager is open,
-Ctrl-C belongs to it.
+Whatever has been drawn or reported is sent on within about a second, however long the rest of the
+script takes. Quitting the pager ends the command with 0, even partway through a run. While the pager
+is open, Ctrl-C belongs to it.
 
 It exits with 1 for a mistake in the file, with 2 if the file can't be read or the command line is
 wrong, and with 3 if the diagram couldn't be shown. If its output goes to a pipe whose reader stops

@@ -1,17 +1,21 @@
-// Gathers the report's lines into pieces for its reader, and notices when that reader has gone.
+// Sends the report's lines to their reader in pieces, each when it's large or has waited long
+// enough, and notices when the pager has been quit.
 import error
+import io
+import system
 import tasks
 import ./report { Progress }
 
 // Each piece that's sent costs a system call.
 const piece_bytes = 65_536
+const max_wait = 100ms
 
 // A check after every call would slow a run by a fifth. A line or an event is one unit of work.
 const work_between_checks = 100
 
-pub type Outbox { piece: Text = "", unchecked_work: Int = 0 }
+pub type Outbox { piece: Text = "", flushed_at: MonotonicTime, unchecked_work: Int = 0 }
 
-pub fn Outbox.new() -> Outbox { Outbox {} }
+pub fn Outbox.new() -> Outbox { Outbox { flushed_at: Clock.monotonic() } }
 
 // Fails once the pager has been quit, which stops the script.
 pub fn Outbox.add(edit self, progress: Progress, send: fn([u8]) fails error.Error) {
@@ -27,10 +31,18 @@ pub fn Outbox.add(edit self, progress: Progress, send: fn([u8]) fails error.Erro
 
   if @unchecked_work < work_between_checks { return }
   @unchecked_work = 0
+  if Clock.monotonic() - @flushed_at >= max_wait { @flush(send) }
   if not tasks.yield_now() { fail error.other("the pager was quit") }
 }
 
 pub fn Outbox.flush(edit self, send: fn([u8]) fails error.Error) {
   send(@piece)
   @piece.clear()
+
+  // Without a pager, `send` has a buffer of its own. `busy` only means that the reader is slow.
+  if Stdout.flush() is :failed(reason) and reason is not :busy {
+    fail io.Error { path: "standard output", reason }.error()
+  }
+
+  @flushed_at = Clock.monotonic()
 }
