@@ -27,7 +27,8 @@ the resize, but then a link couldn't be taken out of service while it carries a 
     releases a typed call.
 12. A resize never releases a call or changes its path, and it changes no other link.
 13. No call seizes a circuit beyond the number that its link was last given.
-14. A file without a resize gives the same diagram and tables as it did before there were resizes.
+14. Apart from the key's line about `PAGER='less -S'`, a file without a resize gives the same diagram
+    and tables as it did before there were resizes.
 15. Once the pager has been quit, the command ends promptly, whatever is left of the script.
 16. What's ready to be read is never kept waiting for later runs.
 

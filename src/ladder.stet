@@ -16,6 +16,7 @@ pub const key = """
     ---> setup or crankback   ===> connect   ~~~> release
     X a switch cranks back    ! a switch meets a full link or runs out of routes
   If rows wrap in less, type -S and Enter, and scroll sideways with the arrows.
+  If you're back at the prompt, run it again with PAGER='less -S' in front.
 
   """
 
