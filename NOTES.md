@@ -1,13 +1,7 @@
 # Notes
 
 ## Open questions
-**What should a resize do if more circuits are busy than its number?** The ticket says that the
-number applies from that line on, and that no call is released. Together they would break rule 1,
-which is SPEC.md's, and draw "3 of 1 busy". So for now the link keeps its busy circuits, takes no
-new call, and loses a circuit at each release until it's down to the number. That departs from the
-ticket in two ways, for such a resize alone: a second line says so, and until then the diagram shows
-the circuits that the link still has, as in "2 of 2 busy". The other way to keep rule 1 is to refuse
-the resize, but then a link couldn't be taken out of service while it carries a call.
+None.
 
 ## Rules that must always hold
 1. A link never has more circuits seized than its capacity.
@@ -37,6 +31,7 @@ the resize, but then a link couldn't be taken out of service while it carries a 
 - Each call is connected or refused before the script's next line, so setups never overlap.
 - A transit switch that meets a full link cranks back at once, without trying its other routes. The
   originating switch has nowhere to crank back to, so it tries its next choice.
+- A link with no circuits is full like any other, so a transit switch cranks back from it at once.
 - A link has refused a call if it was full, or if a crankback came back over it in either direction.
 - A switch skips a route whose link has refused the call, or that leads to a switch in the path. It
   sends no message for that, and the diagram says why it skipped.
@@ -79,6 +74,8 @@ the resize, but then a link couldn't be taken out of service while it carries a 
   bad number is a mistake.
 - A resize prints its line even if the number is the same as before, and names the link in the order
   of its `link` line.
+- After a resize below its busy count, a link keeps its busy circuits, takes no new call, and shrinks
+  at each release. The resize says so in a second line.
 - A link that's still shrinking is full. Another resize replaces the number that it's shrinking to.
 - A resize leaves the seed and the numbering of random calls alone.
 - In the table, Capacity is the largest number that the link was given, even if no call met it.

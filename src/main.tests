@@ -846,3 +846,130 @@ test "the key says how to unwrap a wide diagram that less prints and leaves" wit
     expect run_command("in") == CommandResult { stdout: expected }
   })
 }
+
+test "a shrinking link takes a call again once it has a circuit to spare" with scenarios {
+  file = """
+    switch A B
+    link A B 3
+    route A to B via B
+    call ann from A to B
+    call bob from A to B
+    call cat from A to B
+    resize A B 1
+    release ann
+    call dan from A to B
+    release bob
+    release cat
+    call eve from A to B
+    """
+
+  expected = """
+    Call ann from A to B
+               A      B
+    SETUP      |----->|  seizes A-B, 1 of 3 busy
+    CONNECT    |<=====|
+    Connected: A > B
+
+    Call bob from A to B
+               A      B
+    SETUP      |----->|  seizes A-B, 2 of 3 busy
+    CONNECT    |<=====|
+    Connected: A > B
+
+    Call cat from A to B
+               A      B
+    SETUP      |----->|  seizes A-B, 3 of 3 busy
+    CONNECT    |<=====|
+    Connected: A > B
+
+    Resized A-B to 1 circuit.
+    It still has 3 busy circuits, and shrinks as calls are released.
+
+    Release ann from A to B
+               A      B
+    RELEASE    |~~~~~>|  frees A-B, 2 of 2 busy
+    Released.
+
+    Call dan from A to B
+               A      B
+               !      |  A-B is full
+               !      |  A has no route left
+    Refused: A has run out of routes.
+
+    Release bob from A to B
+               A      B
+    RELEASE    |~~~~~>|  frees A-B, 1 of 1 busy
+    Released.
+
+    Release cat from A to B
+               A      B
+    RELEASE    |~~~~~>|  frees A-B, 0 of 1 busy
+    Released.
+
+    Call eve from A to B
+               A      B
+    SETUP      |----->|  seizes A-B, 1 of 1 busy
+    CONNECT    |<=====|
+    Connected: A > B
+
+    Link usage
+    Link  Capacity  Offered  Full  Cranked back  Carried  Peak  Busy at end
+    A-B          3        5     1             0        4     3            1
+
+    5 calls: 4 connected, 1 refused.
+    Still up: eve
+
+    """
+
+  expect_report(file, expected)
+}
+
+test "a transit switch cranks back at once from a link with no circuits" with scenarios {
+  file = """
+    switch A B C D
+    link A B 1
+    link B C 1
+    link C D 1
+    link B D 1
+    route A to D via B
+    route B to D via D C
+    route C to D via D
+    resize B D 0
+    call ann from A to D
+    call bob from B to D
+    """
+
+  expected = """
+    Resized B-D to 0 circuits.
+
+    Call ann from A to D
+               A      B      C      D
+    SETUP      |----->|      |      |  seizes A-B, 1 of 1 busy
+               |      !      |      |  B-D is full
+    CRANKBACK  |<-----X      |      |  frees A-B, 0 of 1 busy
+               !      |      |      |  A has no route left
+    Refused: A has run out of routes.
+
+    Call bob from B to D
+               A      B      C      D
+               |      !      |      |  B-D is full
+    SETUP      |      |----->|      |  seizes B-C, 1 of 1 busy
+    SETUP      |      |      |----->|  seizes C-D, 1 of 1 busy
+    CONNECT    |      |      |<=====|
+    CONNECT    |      |<=====|      |
+    Connected: B > C > D
+
+    Link usage
+    Link  Capacity  Offered  Full  Cranked back  Carried  Peak  Busy at end
+    A-B          1        1     0             1        0     1            0
+    B-C          1        1     0             0        1     1            1
+    C-D          1        1     0             0        1     1            1
+    B-D          1        2     2             0        0     0            0
+
+    2 calls: 1 connected, 1 refused.
+    Still up: bob
+
+    """
+
+  expect_report(file, expected)
+}
