@@ -973,3 +973,11 @@ test "a transit switch cranks back at once from a link with no circuits" with sc
 
   expect_report(file, expected)
 }
+
+test "the help warns that an early run misleads, and gives the rule of thumb" with scenarios {
+  with_file("", () => {
+    help = run_command("--help").stdout.words().list().join(" ")
+    expect help.contains("Links need time to settle at the start, after clear and after a resize")
+    expect help.contains("first run ten calls for each erlang offered in all, and disregard that")
+  })
+}
