@@ -636,3 +636,28 @@ test "a damaged file with traffic is refused or played to its end" (position: u1
   parsed = scenario.parse(file.utf8_lossy()) catch _ { return }
   expect report_lines(parsed).has("Link usage")
 }
+
+const readme: [u8] = embed "../README.md"
+const examples = embed "../examples/"
+
+// At the start, and after a clear or a resize, the first run is long enough to settle the links,
+// and there's another whose report can be trusted.
+fn expect_links_settle(parsed: Scenario) {
+  for runs in parsed.script.split_where(step => step is :clear | :resize(_)) {
+    lengths = runs.filter_map(step => if step is :run(run) { run.attempts } else { none })
+    if lengths.first() is some(first) {
+      expect 100 * first >= 10 * parsed.traffic.total.units and lengths.size > 1
+    }
+  }
+}
+
+test "every example lets its links settle before the run that counts" {
+  for (_, file) in examples { expect_links_settle(scenario.parse(file.utf8_lossy())) }
+}
+
+test "README.md's script for trying several sizes lets the link settle at each" {
+  paragraphs = readme.utf8_lossy().split_text("\n\n").map(paragraph => "{paragraph}")
+  [script] = paragraphs.filter(text => text.contains("    resize") and text.contains("    run"))
+    else panic("one block has both resizes and runs")
+  expect_links_settle(scenario.parse(triangle + script))
+}
