@@ -78,6 +78,11 @@ attempts. With the mesh above, and no resize, the first is:
 **Crankbacks** counts messages, and **Mean hops** is over connected calls. Halves round up, and a
 figure with nothing to divide by is `-`. **Full links** have no free circuit when the run ends.
 
+**Links need time to settle** at the start, after `clear` and after a resize. Until then, a run's
+counts are right, but its blocking can mislead. With 500 erlangs on 450 circuits, a first `run 1000`
+reports 0.00%, where Erlang's B formula gives 11.39%. As a rule of thumb, first run ten calls for
+each erlang offered in all, and disregard that report. For those 500 erlangs, that's `run 5000`.
+
 The same file always gives the same answers, since a run repeats this until its last attempt:
 1. Multiply the seed by 48271. The remainder on dividing by 2147483647 is the new seed.
 2. Line up shares: 100 per erlang for each traffic line, in the file's order, then 100 for each
@@ -91,10 +96,13 @@ overload.
 ## Resizing a link
 A `resize` line may go anywhere in the script, any number of times, and its two switches may come in
 either order. Later calls, typed or random, go by the new number, and 0 takes the link out of
-service. So one file can try several sizes:
+service. So one file can try several sizes, if it lets the links settle at each. With the 3 erlangs
+above:
 
+    run 30                   # ten calls for each erlang, so disregard this report
     run 20000
     resize A B 24            # prints "Resized A-B to 24 circuits."
+    run 30                   # and disregard this one
     run 20000
 
 A resize never releases a call, and a link never has more circuits seized than it has. So if more
@@ -105,7 +113,8 @@ are busy than the new number, the link keeps them for now, and the resize says s
 
 The link is then full, and loses a circuit at each release until it's down to the number. Here those
 releases show "2 of 2 busy", "1 of 1 busy" and then "0 of 1 busy". To start a smaller link without
-the last run's calls, put `clear` before the resize.
+the last run's calls, put `clear` before the resize. The links then begin idle, so they still need
+time to settle.
 
 ## What's proved
 These hold for every mesh and script, of the messages that the diagram is drawn from and the counts

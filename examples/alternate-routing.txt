@@ -66,6 +66,6 @@ traffic HeavyAlt1 to HeavyAlt2 30
 traffic HeavyAlt2 to HeavyAlt3 30
 traffic HeavyAlt3 to HeavyAlt1 30
 
-run 2000    # loads the links, which begin idle
+run 2760    # ten calls for each erlang let the links settle, so disregard this report
 run 200000
 clear

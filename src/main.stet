@@ -30,6 +30,10 @@ import ./scenario { Scenario }
 // A resize releases no call. If more circuits are busy than its number, the link takes no
 // new call, and shrinks to that number as its calls are released.
 //
+// Links need time to settle at the start, after clear and after a resize, and until then a
+// run's blocking can mislead. As a rule of thumb, first run ten calls for each erlang offered
+// in all, and disregard that report.
+//
 // examples/alternate-routing.txt shows alternate routing helping under light load, and
 // hurting in overload.
 data Options { file: cli.File }
