@@ -1,7 +1,10 @@
 # Notes
 
 ## Open questions
-None.
+**Should Ctrl-C close `less`?** Until its first screen is full, less 590 doesn't act on `q` or
+Ctrl-C, whatever program feeds it. So a script that begins with a very slow run shows its key, and
+can't be quit until more reports come. `less -K` would let Ctrl-C end it, but then Ctrl-C couldn't
+just stop a search or a jump to the end. For now the pager's options are left alone.
 
 ## Rules that must always hold
 1. A link never has more circuits seized than its capacity.
@@ -21,8 +24,8 @@ None.
     releases a typed call.
 12. A resize never releases a call or changes its path, and it changes no other link.
 13. No call seizes a circuit beyond the number that its link was last given.
-14. Apart from the key's line about `PAGER='less -S'`, a file without a resize gives the same diagram
-    and tables as it did before there were resizes.
+14. Apart from the key's line about `PAGER='less -S'`, a file without a resize gives the same
+    diagram and tables as it did before there were resizes.
 15. Once the pager has been quit, the command ends promptly, whatever is left of the script.
 16. What's ready to be read is never kept waiting for later runs.
 
@@ -53,6 +56,7 @@ None.
 - Lines end with LF or CR LF. Any other line break partway through a line is a mistake, even in a
   comment.
 - Wide diagrams may wrap.
+- A reader of a pipe that stops early is noticed at the next write, so the run in hand ends first.
 
 ## Other rules, of random traffic
 - `traffic` and `seed` lines belong to the mesh, so they go before the first `call`, `run`, `watch`,
@@ -74,8 +78,8 @@ None.
   bad number is a mistake.
 - A resize prints its line even if the number is the same as before, and names the link in the order
   of its `link` line.
-- After a resize below its busy count, a link keeps its busy circuits, takes no new call, and shrinks
-  at each release. The resize says so in a second line.
+- After a resize below its busy count, a link keeps its busy circuits, takes no new call, and
+  shrinks at each release. The resize says so in a second line.
 - A link that's still shrinking is full. Another resize replaces the number that it's shrinking to.
 - A resize leaves the seed and the numbering of random calls alone.
 - In the table, Capacity is the largest number that the link was given, even if no call met it.

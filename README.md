@@ -11,8 +11,12 @@ traffic, and report the share of calls that the mesh refuses.
     PAGER='less -S' tmp/main wide-mesh.txt           # scrolls sideways, so that rows don't wrap
 
 Whatever has been drawn or reported is sent on within about a second, however long the rest of the
-script takes. Quitting the pager ends the command with 0, even partway through a run. While the pager
-is open, Ctrl-C belongs to it.
+script takes. Quitting the pager ends the command with 0, even partway through a run. Both wait for
+the call that's being set up, but it takes 200 or more fully linked switches to make that last a
+second.
+
+While the pager is open, Ctrl-C belongs to it. `less` may ignore both `q` and Ctrl-C until it has a
+screenful to show. With `PAGER='less -K'` or `PAGER=`, Ctrl-C ends the command even then.
 
 It exits with 1 for a mistake in the file, with 2 if the file can't be read or the command line is
 wrong, and with 3 if the diagram couldn't be shown. If its output goes to a pipe whose reader stops
@@ -172,8 +176,8 @@ that fill the tables. A call is either a typed one or a random one.
 - A run stops at its last attempt. The seed, the calls that are up and their paths are then the same
   whether or not it was watched, and whether or not it was split into shorter runs in a row.
 - Neither the draw nor `clear` releases a typed call, or changes its path.
-- `clear` leaves no random call up, counts those that were, and leaves the seed and the numbering
-  alone.
+- A `clear` that finishes leaves no random call up, counts those that were, and leaves the seed
+  and the numbering alone.
 - When an attempt is counted for a run's report, it's added once, to its own traffic line, with its
   refusal or its hops, and its crankbacks. A release adds nothing.
 
@@ -196,7 +200,8 @@ The proofs start from the mesh and script as they were read, and stop at the mes
   and means, and the full links.
 - That a watch draws each of its calls, alike however it's split, and the line that `clear` prints.
 - What a resize prints, and that it leaves the seed and the numbering alone.
-- The pager and the exit codes.
+- The pager and the exit codes, that quitting ends the command, and that output isn't kept waiting.
+- That the key's cures for wrapped rows work in `less`.
 
 On random meshes, every row of the diagram and every cell of the tables is compared with a simple
 model's, which shares no code with the program. A million calls on one link are compared with
