@@ -14,18 +14,7 @@ pub type Trunks {
   pub readonly links: IdMap<Link>,  // each with the number of circuits that it was last given
   pub readonly holdings: IdMap<Holding> = IdMap.new(),
   counts: Map<Id<Link>, Int> = Map(),  // A link that has never been seized isn't here.
-
-  // The circuits that a link still has beyond its number, because they were busy at a resize.
-  surplus: Map<Id<Link>, Int> = Map(),
 }
-  // No link has more circuits seized than its capacity.
-  claim every link: Id<Link> {
-    count_in(@counts, link) <= size_in(@links, link) + count_in(@surplus, link)
-  }
-  // A link only has a surplus while all of its circuits are busy.
-  claim every link, extra in @surplus {
-    extra > 0 and count_in(@counts, link) == size_in(@links, link) + extra
-  }
   // The seized circuits are exactly those that calls hold.
   claim every link: Id<Link> {
     count_in(@counts, link) == @holdings.values.sum(holding => uses(holding.path, link))
@@ -41,9 +30,9 @@ pub spec fn size_in(links: IdMap<Link>, link: Id<Link>) -> Int {
   if links.has(link) { links.at(link).capacity } else { 0 }
 }
 
-// How many circuits the link has now.
+// How many circuits the link has now. That's its size, unless more than that are still busy.
 pub spec fn capacity_of(trunks: Trunks, link: Id<Link>) -> Int {
-  size_in(trunks.links, link) + count_in(trunks.surplus, link)
+  max(size_in(trunks.links, link), count_in(trunks.counts, link))
 }
 
 // Every call that was up, apart from `except`, still holds what it held.
@@ -60,10 +49,7 @@ pub fn Trunks.new(take links: IdMap<Link>) -> Trunks { Trunks { links } }
 pub fn Trunks.capacity(self, link: Id<Link>) -> Int {
   claim result == capacity_of(self, link)
 
-  // It's the number that the link was last given, unless more than that are still busy.
-  claim result == max(size_in(@links, link), @seized(link))
-
-  @links.at(link).capacity + (@surplus.get(link) else 0)
+  max(@links.at(link).capacity, @seized(link))
 }
 
 pub fn Trunks.seized(self, link: Id<Link>) -> Int {
@@ -95,6 +81,8 @@ pub fn Trunks.seize(edit self, holding: Id<Holding>, hop: Hop) -> Bool {
     @seized(link) == (old self).seized(link) + Int(result and hop.link == link)
   }
 
+  // A link never gains a circuit to make room for a call.
+  claim every link: Id<Link> { capacity_of(self, link) == capacity_of(old self, link) }
   claim keeps_calls(old self, self, except: holding)
 
   seized = @seized(hop.link)
@@ -116,7 +104,6 @@ pub fn Trunks.free_last(edit self, holding: Id<Holding>) -> Hop? {
 
   hop = try @holdings.at(holding).path.pop()
   @counts[hop.link] -= 1
-  shrink(edit @surplus, hop.link)
   hop
 }
 
@@ -139,7 +126,6 @@ pub fn Trunks.release(edit self, holding: Id<Holding>) -> List<Hop> {
     }
 
     @counts[hop.link] -= 1
-    shrink(edit @surplus, hop.link)
   }
 
   released.path
@@ -163,12 +149,4 @@ pub fn Trunks.resize(edit self, link: Id<Link>, circuits: Capacity) {
   claim is_resize(link, circuits, old self, self)
 
   @links.at(link).capacity = circuits
-  extra = (@counts.get(link) else 0) - circuits
-  if extra > 0 { @surplus[link] = extra } else { _ = @surplus.swap_remove(link) }
-}
-
-// Takes a circuit that was just freed out of service, if its link has a surplus.
-fn shrink(edit surplus: Map<Id<Link>, Int>, link: Id<Link>) {
-  extra = surplus.get(link) else return
-  if extra > 1 { surplus[link] = extra - 1 } else { _ = surplus.swap_remove(link) }
 }
