@@ -83,10 +83,8 @@ fn Blocking.total(self) -> Tally {
 }
 
 fn Blocking.full_links(self, simulation: Simulation) -> Text {
-  mesh = @scenario.mesh
-  trunks = simulation.trunks
-  full = mesh.links.ids().filter(link => trunks.seized(link) == trunks.capacity(link))
-  if full.is_empty() { "none" } else { full.map(link => mesh.link_name(link)).join(", ") }
+  names = simulation.trunks.full_links().map(link => @scenario.mesh.link_name(link))
+  if names.is_empty() { "none" } else { names.join(", ") }
 }
 
 fn Tally.row(self, from: Str, to: Str, offered: Erlangs) -> List<Text> {

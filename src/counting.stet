@@ -1,8 +1,8 @@
 // What the table of link usage counts, and why its columns add up. Nothing here runs.
-import idmap { Id, IdMap }
+import idmap { Id }
 import ./mesh { Link }
 import ./trace { Event, Setting, connected_path, keeps_rules, path_after }
-import ./trunks { size_in, uses }
+import ./trunks { Trunks, size_of, uses }
 
 pub spec fn setups(events: [Event], link: Id<Link>) -> Int {
   events.count(event => event is :setup(hop, _) and hop.link == link)
@@ -27,16 +27,16 @@ pub spec fn is_balanced(events: [Event]) -> Bool {
   }
 }
 
-// Each setup is answered, and is within the number of circuits that its link was last given.
-pub spec fn adds_up(links: IdMap<Link>, events: [Event]) -> Bool {
+// Each setup is answered, and is within its link's size.
+pub spec fn adds_up(trunks: Trunks, events: [Event]) -> Bool {
   is_balanced(events) and every event in events {
-    if event is :setup(hop, seized) { seized <= size_in(links, hop.link) }
+    if event is :setup(hop, seized) { seized <= size_of(trunks, hop.link) }
   }
 }
 
 pub proof fn finished_setup_adds_up(setting: Setting, events: [Event]) {
   require keeps_rules(setting, events), connected_path(events) == path_after(events)
-  claim adds_up(setting.trunks.links, events)
+  claim adds_up(setting.trunks, events)
 
   prove every link: Id<Link> {
     setups(events, link) == crankbacks(events, link) + connects(events, link)

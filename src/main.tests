@@ -102,7 +102,7 @@ test "a file that isn't UTF-8 exits with 2, and nothing is drawn" with scenarios
   })
 }
 
-test "the largest capacity can be used and shown" with scenarios {
+test "the largest size can be used and shown" with scenarios {
   with_file(one_call.replace("A B 1", "A B 9223372036854775807"), () => {
     expect run_command("in").stdout.contains("seizes A-B, 1 of 9223372036854775807 busy\n")
   })

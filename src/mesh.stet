@@ -1,11 +1,12 @@
 // The switches, the trunk links between them, and each switch's routes. None of it changes once the
-// script has begun, so a link's capacity here is the one that it starts with.
+// script has begun.
 import idmap { Id, IdMap, ManyToMany, NamedIdMap }
 
-pub type Capacity = Int where it >= 0
+// The number of circuits that a `link` line or a resize gives a link.
+pub type LinkSize = Int where it >= 0
 
 // Calls in both directions share a link's circuits.
-pub data Link { ends: (Id<Switch>, Id<Switch>), capacity: Capacity }
+pub data Link { ends: (Id<Switch>, Id<Switch>), starting_size: LinkSize }
 
 // One of a switch's choices for a destination: the neighbor to try, and the link to it.
 pub data Route { next: Id<Switch>, link: Id<Link> }
@@ -83,13 +84,13 @@ pub fn Mesh.add_switch(edit self, name: Str) {
   _ = @switches.add(name, Switch {}) else fail MeshError.repeated_switch(name)
 }
 
-pub fn Mesh.add_link(edit self, first: Str, second: Str, capacity: Capacity) {
+pub fn Mesh.add_link(edit self, first: Str, second: Str, starting_size: LinkSize) {
   a = @find_switch(first)
   b = @find_switch(second)
   if a == b { fail MeshError.link_to_itself(first) }
   if @neighbors.has(a, b) { fail MeshError.repeated_link(first, second) }
 
-  link = @links.add(Link { ends: (a, b), capacity })
+  link = @links.add(Link { ends: (a, b), starting_size })
   _ = @neighbors.add(a, b, link)
   _ = @neighbors.add(b, a, link)
 }

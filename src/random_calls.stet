@@ -7,6 +7,7 @@ import ./signaling { is_release }
 import ./simulation { Episode, Simulation, changes_only, is_attempt, path_of, setting_of }
 import ./trace { fits, path_after }
 import ./traffic { Traffic, has_share, shares_of }
+import ./trunks { keeps_sizes }
 
 const multiplier = 48_271
 const modulus = 2_147_483_647
@@ -56,11 +57,11 @@ pub fn RandomCalls.new(scenario: Scenario) -> RandomCalls {
 // Draws once, and plays the attempt or the release that was drawn.
 pub fn RandomCalls.step(edit self, scenario: Scenario, edit simulation: Simulation) -> Episode {
   proved require is_in_step(self, simulation)
-  claim identical(simulation.trunks.links, (old simulation).trunks.links)
+  claim keeps_sizes((old simulation).trunks, simulation.trunks)
   claim is_in_step(self, simulation)
   claim keeps_typed_calls(old simulation, simulation)
   claim changes_only(result.call, old simulation, simulation)
-  claim adds_up(simulation.trunks.links, result.events) and fits(simulation.trunks, result.events)
+  claim adds_up(simulation.trunks, result.events) and fits(simulation.trunks, result.events)
   claim @seed == old @seed * 48_271 % 2_147_483_647
 
   spec share =
@@ -118,7 +119,7 @@ pub fn RandomCalls.clear<E>(
   on_release: fn(Size) fails E,
 ) -> Size {
   proved require is_in_step(self, simulation)
-  claim identical(simulation.trunks.links, (old simulation).trunks.links)
+  claim keeps_sizes((old simulation).trunks, simulation.trunks)
   claim if succeeds { is_in_step(self, simulation) }
   claim if succeeds {
     every call: RandomCall { not simulation.calls_up.has(:random(call)) }

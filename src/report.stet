@@ -6,6 +6,7 @@ import ./runs { next_state, until }
 import ./scenario { Resize, Run, Scenario }
 import ./simulation { Episode, Simulation }
 import ./trace { fits }
+import ./trunks { keeps_sizes }
 import ./usage { Usage, covers }
 
 // `played` has the number of events of an attempt or a release, in a run or a `clear`. Those can go
@@ -20,7 +21,7 @@ pub fn play<E>(scenario: Scenario, tell: fn(Progress) fails E) {
   var random = RandomCalls.new(scenario)
   tell(:line(ladder.key))
   for step in scenario.script {
-    invariant is_in_step(random, simulation) and covers(usage, simulation.trunks.links)
+    invariant is_in_step(random, simulation) and covers(usage, simulation.trunks)
 
     match step {
       :action(action) => {
@@ -57,14 +58,14 @@ fn play_run<E>(
   tell: fn(Progress) fails E,
 ) {
   proved require is_in_step(random, simulation)
-  proved require covers(usage, simulation.trunks.links)
+  proved require covers(usage, simulation.trunks)
   claim if succeeds {
-    is_in_step(random, simulation) and covers(usage, simulation.trunks.links)
+    is_in_step(random, simulation) and covers(usage, simulation.trunks)
   }
 
   // A run resizes nothing.
   claim if succeeds {
-    identical(simulation.trunks.links, (old simulation).trunks.links)
+    keeps_sizes((old simulation).trunks, simulation.trunks)
       and identical(usage.mesh, (old usage).mesh)
   }
 
@@ -81,7 +82,7 @@ fn play_run<E>(
   last = random.attempts + run.attempts
   while random.attempts < last {
     invariant is_in_step(random, simulation) and random.attempts <= last
-    invariant covers(usage, simulation.trunks.links)
+    invariant covers(usage, simulation.trunks)
     invariant identical(
       until(scenario, (random, simulation), last),
       until(scenario, (old random, old simulation), last),
@@ -113,10 +114,10 @@ fn draw<E>(
 }
 
 fn describe_resize(scenario: Scenario, simulation: Simulation, resize: Resize) -> Text {
-  Resize { link, circuits } = resize
-  resized = "Resized {scenario.mesh.link_name(link)} to {circuits.with_noun("circuit")}.\n"
+  Resize { link, size } = resize
+  resized = "Resized {scenario.mesh.link_name(link)} to {size.with_noun("circuit")}.\n"
   busy = simulation.trunks.seized(link)
-  if busy <= circuits { return resized }
+  if busy <= size { return resized }
   "{resized}It still has {busy.with_noun("busy circuit")}, and shrinks as calls are released.\n"
 }
 

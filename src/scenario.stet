@@ -1,6 +1,6 @@
 // Reads the teacher's file: a mesh, and then a script of calls, releases, runs and resizes.
 import idmap { Id, IdMap }
-import ./mesh { Capacity, Link, Mesh, MeshError, Switch }
+import ./mesh { Link, LinkSize, Mesh, MeshError, Switch }
 import ./traffic { Amount, Demand, Erlangs, Traffic, TrafficError, max_erlangs }
 
 pub const max_seed = 2_147_483_646
@@ -17,7 +17,7 @@ pub type CallId = typed(Id<Call>) | random(RandomCall)
 pub type Action = attempt(CallId) | release(CallId)
 
 pub data Run { attempts: RunLength, is_watched: Bool }
-pub data Resize { link: Id<Link>, circuits: Capacity }
+pub data Resize { link: Id<Link>, size: LinkSize }
 
 // One line of the script.
 pub type Step = action(Action) | run(Run) | clear | resize(Resize)
@@ -131,7 +131,7 @@ fn Scenario.add_line(edit self, words: [Str]) {
 
   match (keyword, words[1..]) {
     (:switch, [_, ..]) => for name in words[1..] { @mesh.add_switch(name) }
-    (:link, [a, b, circuits]) => @mesh.add_link(a, b, parse_capacity(circuits))
+    (:link, [a, b, size]) => @mesh.add_link(a, b, parse_size(size))
     (:route, [from, "to", to, "via", _, ..]) => @mesh.add_routes(from, to, words[5..])
     (:traffic, [from, "to", to, amount]) => @traffic.add(Demand {
       origin: @mesh.find_switch(from),
@@ -143,11 +143,8 @@ fn Scenario.add_line(edit self, words: [Str]) {
     (:release, [name]) => @add_release(name)
     (:run | :watch, [count]) => @add_run(count, is_watched: keyword == :watch)
     (:clear, []) => @script.push(:clear)
-    (:resize, [a, b, circuits]) => {
-      @script.push(:resize(Resize {
-        link: @mesh.find_link(a, b),
-        circuits: parse_capacity(circuits),
-      }))
+    (:resize, [a, b, size]) => {
+      @script.push(:resize(Resize { link: @mesh.find_link(a, b), size: parse_size(size) }))
     }
     else => fail Mistake { message: "expected {keyword.form}" }
   }
@@ -163,8 +160,8 @@ fn Step.keyword(self) -> Keyword {
   }
 }
 
-fn parse_capacity(word: Str) -> Capacity {
-  if word.to_int() is some(number) and Capacity.of(number) is some(capacity) { return capacity }
+fn parse_size(word: Str) -> LinkSize {
+  if word.to_int() is some(number) and LinkSize.of(number) is some(size) { return size }
   fail Mistake { message: "expected from 0 to {Int.max_value()} circuits, but found {word}" }
 }
 

@@ -10,7 +10,7 @@ fn Scenario.describe_script(self) -> List<Text> {
     :action(:release(:random(_))) => panic("a script only names typed calls")
     :run(run) => "{run.attempts} {if run.is_watched { "drawn" } else { "not drawn" }}"
     :clear => "clear"
-    :resize(resize) => "{@mesh.link_name(resize.link)} gets {resize.circuits}"
+    :resize(resize) => "{@mesh.link_name(resize.link)} gets {resize.size}"
   })
 }
 
@@ -31,7 +31,7 @@ test "a file has a mesh and a script, with comments and blank lines" {
   )
 
   expect scenario.mesh.switches.by_id.size() == 3
-  expect scenario.mesh.links.values.map(link => Int(link.capacity)) == [2, 0]
+  expect scenario.mesh.links.values.map(link => Int(link.starting_size)) == [2, 0]
   routes = scenario.mesh.routes(scenario.mesh.find_switch("A"), scenario.mesh.find_switch("C"))
   expect routes.map(route => route.next) == [scenario.mesh.find_switch("B")]
   expect scenario.describe_script() == ["x A>C", "end of call 0"]
@@ -94,7 +94,7 @@ test "a line of the wrong shape is shown the right one" {
   expect mistake_in("switch \u{1b}[2J") == "this line has a control character"
 }
 
-test "a capacity is a whole number that isn't negative" {
+test "a link's size is a whole number that isn't negative" {
   word = each("-1", "1.5", "many", "9223372036854775808")
   expect mistake_in("switch C\nlink A C {word}")
     == "expected from 0 to 9223372036854775807 circuits, but found {word}"
@@ -227,13 +227,13 @@ test "clear needs no traffic line, and begins the script too" {
 test "a resize names its link from either end, and leaves the mesh as it began" {
   scenario = parse(pair + "switch C\nlink C A 1\nresize A C 0\nresize A B 24\nresize B A 24")
   expect scenario.describe_script() == ["C-A gets 0", "A-B gets 24", "A-B gets 24"]
-  expect scenario.mesh.links.values.map(link => Int(link.capacity)) == [2, 1]
+  expect scenario.mesh.links.values.map(link => Int(link.starting_size)) == [2, 1]
 }
 
 test "a resize's number is read as on a link line" {
   word = each("007", "+7", "-0", "9223372036854775807")
-  circuits = parse("switch A B\nlink A B {word}").mesh.links.values[0].capacity
-  expect parse(pair + "resize A B {word}").describe_script() == ["A-B gets {circuits}"]
+  size = parse("switch A B\nlink A B {word}").mesh.links.values[0].starting_size
+  expect parse(pair + "resize A B {word}").describe_script() == ["A-B gets {size}"]
 
   bad = each("-1", "1.5", "1,000", "many", "9223372036854775808")
   expect mistake_in("resize A B {bad}")

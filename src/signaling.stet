@@ -5,7 +5,7 @@ import ./paths { end_of, has_no_link_twice, is_linked, is_simple_path, visits }
 import ./trace {
   Event, Setting, Trace, connected_path, is_blocked_in_transit, path_after, was_refused,
 }
-import ./trunks { Holding, Hop, Trunks, keeps_calls, uses }
+import ./trunks { Holding, Hop, Trunks, keeps_calls, keeps_sizes, uses }
 
 // `holding` is none if the call was refused.
 pub data Attempt { trace: Trace, holding: Id<Holding>? }
@@ -18,7 +18,7 @@ pub fn set_up(
 ) -> Attempt {
   spec setting = Setting { mesh, trunks: old trunks, origin, destination }
   claim identical(result.trace.setting, setting)
-  claim identical(trunks.links, (old trunks).links)
+  claim keeps_sizes(old trunks, trunks)
   claim terminates
 
   // A connected call holds the path that its trace shows, which leads to its destination.

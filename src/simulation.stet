@@ -6,7 +6,7 @@ import ./paths { end_of, has_no_link_twice, is_linked, is_simple_path }
 import ./scenario { Action, Call, CallId, Resize, Scenario }
 import ./signaling { is_release }
 import ./trace { Event, Setting, connected_path, fits, keeps_rules, path_after, was_refused }
-import ./trunks { Holding, Hop, Trunks, is_resize, size_in, uses }
+import ./trunks { Holding, Hop, Trunks, has_starting_sizes, is_resize, keeps_sizes, size_of, uses }
 
 // A script can't know which calls will be refused, so releasing one of those isn't a mistake.
 pub type Outcome = connected(List<Hop>) | refused | released | nothing_to_release
@@ -81,7 +81,7 @@ pub proof fn direct_circuit_connects(setting: Setting, episode: Episode, route: 
   require is_attempt(setting, episode)
   require listed_routes(setting.mesh, setting.origin, setting.destination).has(route)
   require route.next == setting.destination
-  require setting.trunks.seized(route.link) < size_in(setting.trunks.links, route.link)
+  require setting.trunks.seized(route.link) < size_of(setting.trunks, route.link)
   claim episode.outcome is :connected(_)
 
   trace.last_link_never_refuses(setting, episode.events, route.link)
@@ -92,7 +92,7 @@ pub spec fn setting_of(mesh: Mesh, trunks: Trunks, call: Call) -> Setting {
 }
 
 pub fn Simulation.new(scenario: Scenario) -> Simulation {
-  claim identical(result.trunks.links, scenario.mesh.links) and result.calls_up.is_empty()
+  claim has_starting_sizes(result.trunks, scenario.mesh.links) and result.calls_up.is_empty()
 
   Simulation { trunks: Trunks.new(scenario.mesh.links) }
 }
@@ -100,7 +100,7 @@ pub fn Simulation.new(scenario: Scenario) -> Simulation {
 pub fn Simulation.play(edit self, scenario: Scenario, action: Action) -> Episode {
   claim action is :attempt(call) | :release(call) and result.call == call
   claim changes_only(result.call, old self, self)
-  claim identical(@trunks.links, old @trunks.links) and adds_up(@trunks.links, result.events)
+  claim keeps_sizes(old @trunks, @trunks) and adds_up(@trunks, result.events)
   claim fits(@trunks, result.events)
 
   // A call is routed between its own two switches, and holds the path that its events show.
@@ -125,7 +125,7 @@ pub fn Simulation.play(edit self, scenario: Scenario, action: Action) -> Episode
 }
 
 pub fn Simulation.resize(edit self, resize: Resize) {
-  claim is_resize(resize.link, resize.circuits, old @trunks, @trunks)
+  claim is_resize(resize.link, resize.size, old @trunks, @trunks)
 
   // No call is released, or moved to another path.
   claim every call: CallId {
@@ -133,7 +133,7 @@ pub fn Simulation.resize(edit self, resize: Resize) {
       and path_of(self, call) == path_of(old self, call)
   }
 
-  @trunks.resize(resize.link, resize.circuits)
+  @trunks.resize(resize.link, resize.size)
 }
 
 fn Simulation.attempt(edit self, scenario: Scenario, call: CallId) -> Episode {

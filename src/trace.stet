@@ -3,7 +3,7 @@
 import idmap { Id }
 import ./mesh { Link, Mesh, Route, Switch, joins, listed_routes }
 import ./paths { end_of, visits }
-import ./trunks { Hop, Trunks, capacity_of, size_in }
+import ./trunks { Hop, Trunks, capacity_of, size_of }
 
 // A message's hop is in the direction that the message goes. `seized` is how many of the link's
 // circuits are seized once it has arrived.
@@ -107,8 +107,7 @@ pub spec fn is_blocked_in_transit(events: [Event]) -> Bool {
 pub spec fn shows_real_load(setting: Setting, event: Event) -> Bool {
   match event {
     :setup(hop, seized) => {
-      seized == setting.trunks.seized(hop.link) + 1
-        and seized <= size_in(setting.trunks.links, hop.link)
+      seized == setting.trunks.seized(hop.link) + 1 and seized <= size_of(setting.trunks, hop.link)
     }
     :crankback(hop, seized) => seized == setting.trunks.seized(hop.link)
     :link_full(hop) => setting.trunks.seized(hop.link) == capacity_of(setting.trunks, hop.link)
@@ -158,7 +157,7 @@ pub spec fn was_refused(events: [Event], link: Id<Link>) -> Bool {
 pub proof fn last_link_never_refuses(setting: Setting, events: [Event], link: Id<Link>) {
   require keeps_rules(setting, events)
   require joins(setting.mesh.links, link, setting.origin, setting.destination)
-  require setting.trunks.seized(link) < size_in(setting.trunks.links, link)
+  require setting.trunks.seized(link) < size_of(setting.trunks, link)
   claim not was_refused(events, link)
   claim every hop in path_after(events) { hop.link != link or hop.to == setting.destination }
 

@@ -86,3 +86,13 @@ test "another resize replaces the number that a link is shrinking to" {
   _ = trunks.release(second)
   expect trunks.capacity(ab.link) == circuits
 }
+
+test "a link is full if it has no circuits, if all are busy or if it's still shrinking" {
+  var (trunks, ab, bc) = chain()
+  expect trunks.full_links().is_empty()
+  trunks.resize(bc.link, 0)
+  call = trunks.open()
+  expect trunks.seize(call, ab) and trunks.full_links() == [bc.link]
+  trunks.resize(ab.link, each(0, 1))
+  expect trunks.full_links() == [ab.link, bc.link]
+}

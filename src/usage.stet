@@ -1,15 +1,15 @@
 // Counts what each link was offered and what became of it, for the table after the diagram.
-import idmap { Id, IdMap }
+import idmap { Id }
 import unicode
 import ./counting { connects, crankbacks, is_balanced, setups, times_full }
 import ./mesh { Link, Mesh }
 import ./scenario { Resize }
 import ./simulation { Episode, Simulation }
 import ./trace { Event }
-import ./trunks { size_in }
+import ./trunks { Trunks, size_of }
 
 data LinkUsage {
-  capacity: Int,  // the largest number of circuits that the link has been given
+  largest_size: Int,  // which the table heads Capacity
   offered: Int = 0,
   full: Int = 0,
   cranked_back: Int = 0,
@@ -27,16 +27,16 @@ pub type Usage {
   claim every _, usage in @links {
     usage.offered == usage.full + usage.cranked_back + usage.carried
   }
-  claim every _, usage in @links { 0 <= usage.peak <= usage.capacity }
+  claim every _, usage in @links { 0 <= usage.peak <= usage.largest_size }
 
 // The link's cell in the Capacity column.
 pub spec fn largest_size(usage: Usage, link: Id<Link>) -> Int {
-  usage.links.get(link)?.capacity else 0
+  usage.links.get(link)?.largest_size else 0
 }
 
-// The Capacity column has kept up with the numbers that these links have been given.
-pub spec fn covers(usage: Usage, links: IdMap<Link>) -> Bool {
-  every link: Id<Link> { size_in(links, link) <= largest_size(usage, link) }
+// The Capacity column has kept up with these links' sizes.
+pub spec fn covers(usage: Usage, trunks: Trunks) -> Bool {
+  every link: Id<Link> { size_of(trunks, link) <= largest_size(usage, link) }
 }
 
 // Each of the link's counts has gone up by its own events. The peak is the highest that they show,
@@ -47,7 +47,7 @@ spec fn has_counted(events: [Event], link: Id<Link>, before: LinkUsage, after: L
     and after.cranked_back == before.cranked_back + crankbacks(events, link)
     and after.carried == before.carried + connects(events, link)
     and after.peak == highest(events, link, before.peak)
-    and after.capacity == before.capacity
+    and after.largest_size == before.largest_size
 }
 
 spec fn highest(events: [Event], link: Id<Link>, at_first: Int) -> Int {
@@ -60,31 +60,33 @@ pub fn Usage.new(mesh: Mesh) -> Usage {
   claim every link: Id<Link> {
     result.links.get(link)
       == if mesh.links.has(link) {
-        some(LinkUsage { capacity: size_in(mesh.links, link) })
+        some(LinkUsage { largest_size: mesh.links.at(link).starting_size })
       } else {
         none
       }
   }
 
-  links =
-    Map.of(mesh.links.ids(), link => (link, LinkUsage { capacity: mesh.links.at(link).capacity }))
+  links = Map.of(
+    mesh.links.ids(),
+    link => (link, LinkUsage { largest_size: mesh.links.at(link).starting_size }),
+  )
   Usage { mesh, links }
 }
 
 pub fn Usage.add_resize(edit self, resize: Resize) {
-  // Capacity rises to the new number if that's larger, and no other cell changes.
+  // The Capacity column rises to the new size if that's larger, and no other cell changes.
   claim every link, before in old @links {
-    capacity = if link == resize.link {
-      max(before.capacity, resize.circuits)
+    largest = if link == resize.link {
+      max(before.largest_size, resize.size)
     } else {
-      before.capacity
+      before.largest_size
     }
 
-    @links.get(link) == LinkUsage { ..before, capacity }
+    @links.get(link) == LinkUsage { ..before, largest_size: largest }
   }
 
   edit usage = @links[resize.link]
-  usage.capacity = max(usage.capacity, resize.circuits)
+  usage.largest_size = max(usage.largest_size, resize.size)
 }
 
 pub fn Usage.add(edit self, episode: Episode) {
@@ -107,7 +109,7 @@ pub fn Usage.add(edit self, episode: Episode) {
     invariant every link: Id<Link> { @links.has(link) == (old @links).has(link) }
     invariant every link, usage in @links {
       has_counted(episode.events[..at], link, (old @links)[link], usage)
-        and 0 <= usage.peak <= usage.capacity
+        and 0 <= usage.peak <= usage.largest_size
     }
 
     match event {
@@ -135,7 +137,7 @@ pub fn Usage.table(self, simulation: Simulation) -> Text {
 
   for link, usage in @links {
     numbers: [Int; 7] = [
-      usage.capacity,
+      usage.largest_size,
       usage.offered,
       usage.full,
       usage.cranked_back,
