@@ -1,7 +1,7 @@
 // Counts what became of one run's attempts, for the report at the end of the run.
 import unicode
 import ./scenario { Scenario }
-import ./simulation { Episode, Simulation }
+import ./simulation { Episode }
 import ./traffic { Erlangs }
 
 type Figure = Decimal(2)
@@ -55,7 +55,9 @@ pub fn Blocking.add(edit self, episode: Episode) {
   tally.crankbacks += episode.events.count(event => event is :crankback(_, _))
 }
 
-pub fn Blocking.report(self, simulation: Simulation) -> Text {
+pub fn Blocking.attempts(self) -> Int { @tallies.sum(tally => tally.attempts) }
+
+pub fn Blocking.table(self) -> Text {
   var rows: List<List<Text>> = [
     ["From", "To", "Erlangs", "Attempts", "Refused", "Blocking", "Crankbacks", "Mean hops"],
   ]
@@ -66,25 +68,17 @@ pub fn Blocking.report(self, simulation: Simulation) -> Text {
     rows.push(@tallies[at].row(from, to, demand.amount))
   }
 
-  total = @total()
-  rows.push(total.row("All", "", @scenario.traffic.total))
-  "Run of {total.attempts.with_noun("call")}\n"
-    + unicode.format_table(rows, [:left, :left, :right, :right, :right, :right, :right, :right])
-    + "Full links: {@full_links(simulation)}\n"
+  rows.push(@total().row("All", "", @scenario.traffic.total))
+  unicode.format_table(rows, [:left, :left, :right, :right, :right, :right, :right, :right])
 }
 
 fn Blocking.total(self) -> Tally {
   Tally {
-    attempts: @tallies.sum(tally => tally.attempts),
+    attempts: @attempts(),
     refused: @tallies.sum(tally => tally.refused),
     crankbacks: @tallies.sum(tally => tally.crankbacks),
     hops: @tallies.sum(tally => tally.hops),
   }
-}
-
-fn Blocking.full_links(self, simulation: Simulation) -> Text {
-  names = simulation.trunks.full_links().map(link => @scenario.mesh.link_name(link))
-  if names.is_empty() { "none" } else { names.join(", ") }
 }
 
 fn Tally.row(self, from: Str, to: Str, offered: Erlangs) -> List<Text> {

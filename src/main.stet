@@ -7,7 +7,7 @@ import io
 import system
 import user
 import ./outbox { Outbox }
-import ./report
+import ./player
 import ./scenario { Scenario }
 
 // Routes a script of calls across a mesh of switches, and pages the ladder diagram.
@@ -43,7 +43,7 @@ Options is cli.Cli { file as "FILE" }
 fn page(scenario: Scenario) {
   user.any_pager(add => {
     var outbox = Outbox.new()
-    report.play(scenario, progress => outbox.add(progress, add))
+    player.play(scenario, progress => outbox.add(progress, add))
     outbox.flush(add)
   })
 }

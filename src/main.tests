@@ -117,7 +117,7 @@ test "a reader that goes away ends the tool with 141" with scenarios {
 }
 
 // `expected` is all that follows the key.
-fn expect_report(file: Str, expected: Str) {
+fn expect_transcript(file: Str, expected: Str) {
   with_file(file, () => {
     expect run_command("in") == CommandResult { stdout: "{ladder.key}\n{expected}" }
   })
@@ -205,7 +205,7 @@ test "a watch draws its calls, and ends with its report" with scenarios {
 
     """
 
-  expect_report(triangle + "watch 5", expected)
+  expect_transcript(triangle + "watch 5", expected)
 }
 
 test "each run reports its own attempts, and goes on from the last" with scenarios {
@@ -256,7 +256,7 @@ test "each run reports its own attempts, and goes on from the last" with scenari
 
     """
 
-  expect_report(triangle + "run 2\nrun 2\nwatch 1", expected)
+  expect_transcript(triangle + "run 2\nrun 2\nwatch 1", expected)
 }
 
 test "each traffic line has a row, even with no route, and the largest seed works" with scenarios {
@@ -300,7 +300,7 @@ test "each traffic line has a row, even with no route, and the largest seed work
 
     """
 
-  expect_report(file, expected)
+  expect_transcript(file, expected)
 }
 
 test "a mistake in the traffic is reported by its line" with scenarios {
@@ -351,7 +351,7 @@ test "long runs have commas in their sentences, and clear leaves the links idle"
 
     """
 
-  expect_report(file, expected)
+  expect_transcript(file, expected)
 }
 
 test "typed calls meet a loaded network, and outlast the draw and clear" with scenarios {
@@ -445,7 +445,7 @@ test "typed calls meet a loaded network, and outlast the draw and clear" with sc
 
     """
 
-  expect_report(file, expected)
+  expect_transcript(file, expected)
 }
 
 test "a link that's made larger takes the next call" with scenarios {
@@ -495,7 +495,7 @@ test "a link that's made larger takes the next call" with scenarios {
 
     """
 
-  expect_report(file, expected)
+  expect_transcript(file, expected)
 }
 
 test "calls go around a link that's out of service, until it's back" with scenarios {
@@ -558,7 +558,7 @@ test "calls go around a link that's out of service, until it's back" with scenar
 
     """
 
-  expect_report(file, expected)
+  expect_transcript(file, expected)
 }
 
 test "a link that's made smaller fills sooner, and the table has its largest number"
@@ -609,7 +609,7 @@ test "a link that's made smaller fills sooner, and the table has its largest num
 
     """
 
-  expect_report(file, expected)
+  expect_transcript(file, expected)
 }
 
 test "runs go on from each other across resizes" with scenarios {
@@ -660,7 +660,7 @@ test "runs go on from each other across resizes" with scenarios {
 
     """
 
-  expect_report(file, expected)
+  expect_transcript(file, expected)
 }
 
 test "a resize names its link and counts its circuits as other sentences do" with scenarios {
@@ -727,7 +727,7 @@ test "a resize names its link and counts its circuits as other sentences do" wit
 
     """
 
-  expect_report(file, expected)
+  expect_transcript(file, expected)
 }
 
 test "a mistake in a resize, or a mesh line after one, is reported by its line" with scenarios {
@@ -809,7 +809,7 @@ test "a link that's resized below its busy count keeps its calls, and shrinks as
 
     """
 
-  expect_report(file, expected)
+  expect_transcript(file, expected)
 }
 
 test "the key says how to unwrap a wide diagram that less prints and leaves" with scenarios {
@@ -921,7 +921,7 @@ test "a shrinking link takes a call again once it has a circuit to spare" with s
 
     """
 
-  expect_report(file, expected)
+  expect_transcript(file, expected)
 }
 
 test "a transit switch cranks back at once from a link with no circuits" with scenarios {
@@ -971,7 +971,7 @@ test "a transit switch cranks back at once from a link with no circuits" with sc
 
     """
 
-  expect_report(file, expected)
+  expect_transcript(file, expected)
 }
 
 test "the help warns that an early run misleads, and gives the rule of thumb" with scenarios {
@@ -1022,7 +1022,7 @@ test "after ten calls for each erlang, links that began idle give the settled bl
 
     """
 
-  expect_report(file, expected)
+  expect_transcript(file, expected)
 }
 
 test "after ten calls for each erlang, so does a link that was cut to a tenth" with scenarios {
@@ -1075,5 +1075,5 @@ test "after ten calls for each erlang, so does a link that was cut to a tenth" w
 
     """
 
-  expect_report(file, expected)
+  expect_transcript(file, expected)
 }

@@ -1,28 +1,34 @@
-// Sends the report's lines to their reader in pieces, each when it's large or has waited long
-// enough, and notices when the pager has been quit.
+// Sends the transcript to its reader in pieces, each when it's large or has waited long enough, and
+// notices when the pager has been quit.
 import error
 import io
 import system
 import tasks
-import ./report { Progress }
+import ./progress { Progress }
 
 // Each piece that's sent costs a system call.
 const piece_bytes = 65_536
 const max_wait = 100ms
 
-// A check after every call would slow a run by a fifth. A line or an event is one unit of work.
+// A check after every call would slow a run by a fifth. A line, a table or an event is one unit.
 const work_between_checks = 100
 
 pub type Outbox { piece: Text = "", flushed_at: MonotonicTime, unchecked_work: Int = 0 }
 
 pub fn Outbox.new() -> Outbox { Outbox { flushed_at: Clock.monotonic() } }
 
-// Fails once the pager has been quit, which stops the script.
-pub fn Outbox.add(edit self, progress: Progress, send: fn([u8]) fails error.Error) {
+// Fails once the pager has been quit, which stops the script. It's inline because a run calls it
+// for every call.
+pub inline fn Outbox.add(edit self, progress: Progress, send: fn([u8]) fails error.Error) {
   match progress {
     :line(line) => {
       @piece.add(line)
       @piece.push('\n')
+      if @piece.size >= piece_bytes { @flush(send) }
+      @unchecked_work += 1
+    }
+    :table(rows) => {
+      @piece.add(rows)
       if @piece.size >= piece_bytes { @flush(send) }
       @unchecked_work += 1
     }

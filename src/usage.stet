@@ -136,17 +136,16 @@ pub fn Usage.table(self, simulation: Simulation) -> Text {
   ]
 
   for link, usage in @links {
-    numbers: [Int; 7] = [
-      usage.largest_size,
-      usage.offered,
-      usage.full,
-      usage.cranked_back,
-      usage.carried,
-      usage.peak,
-      simulation.trunks.seized(link),
-    ]
-
-    rows.push([@mesh.link_name(link)] + numbers.map(number => "{number}"))
+    rows.push([
+      @mesh.link_name(link),
+      "{usage.largest_size}",
+      "{usage.offered}",
+      "{usage.full}",
+      "{usage.cranked_back}",
+      "{usage.carried}",
+      "{usage.peak}",
+      "{simulation.trunks.seized(link)}",
+    ])
   }
 
   unicode.format_table(rows, [:left, :right, :right, :right, :right, :right, :right, :right])

@@ -1,6 +1,7 @@
 // Compares all that students see with a slow model, which shares no code with the program. The
 // model's switches are numbers, and a link is its two ends in rising order.
 import random
+import ./ladder
 
 type Pair = (Int, Int)
 
@@ -427,14 +428,19 @@ fn random_scenario_with_resizes(seed: u32) -> (Text, Model) {
   (file, model)
 }
 
-fn report_lines(parsed: Scenario) -> List<Text> {
+fn transcript_lines(parsed: Scenario) -> List<Text> {
   var output = ""
-  play(parsed, progress => if progress is :line(line) { output.add("{line}\n") })
+  play(parsed, progress => match progress {
+    :line(line) => output.add("{line}\n")
+    :table(rows) => output.add(rows)
+    :played(_) => {}
+  })
+
   output.lines().map(line => "{line}")
 }
 
 fn expect_as_modeled(file: Str, model: Model) {
-  var lines = report_lines(scenario.parse(file)), is_in_table = false
+  var lines = transcript_lines(scenario.parse(file)), is_in_table = false
   for edit line in lines {
     if line.starts_with("Run of") or line == "Link usage" { is_in_table = true }
     if line == "" { is_in_table = false }
@@ -442,7 +448,7 @@ fn expect_as_modeled(file: Str, model: Model) {
   }
 
   key_end = ladder.key.lines().size + 1
-  diagram_end = lines.find("Link usage") else panic("a report has a table")
+  diagram_end = lines.find("Link usage") else panic("a transcript has a table")
   expect lines[key_end..diagram_end] == model.diagram
   expect lines[diagram_end..] == model.summary()
 }
@@ -471,7 +477,7 @@ test "resizes match the model too, and no row has more circuits busy than its li
 
 // Returns all that's drawn or counted of the calls, without the reports of the runs.
 fn without_reports(file: Str) -> List<Text> {
-  report_lines(scenario.parse(file))
+  transcript_lines(scenario.parse(file))
     .split_where(line => line == "")
     .map(paragraph => paragraph.join("\n"))
     .filter(paragraph => not paragraph.starts_with("Run of"))
@@ -561,7 +567,7 @@ test "a few random files with resizes are enough to shrink busy links" {
 const example: [u8] = embed "../examples/five-cities.txt"
 
 test "the example does what its comments say" {
-  lines = report_lines(scenario.parse(example.utf8_lossy()))
+  lines = transcript_lines(scenario.parse(example.utf8_lossy()))
   expect lines.filter(line => line.starts_with("Connected") or line.starts_with("Refused")) == [
     "Connected: Bath > Derby > York > Hull",
     "Connected: Bath > Derby > Leeds > Hull",
@@ -574,7 +580,7 @@ test "the example does what its comments say" {
 const alternate_routing: [u8] = embed "../examples/alternate-routing.txt"
 
 test "the example of alternate routing has the blocking that its comments give" {
-  rows = report_lines(scenario.parse(alternate_routing.utf8_lossy()))
+  rows = transcript_lines(scenario.parse(alternate_routing.utf8_lossy()))
     .filter(line => line.contains("%"))
     .last_items(13)
 
@@ -593,14 +599,14 @@ test "a damaged file is refused or played to its end" (position: u16, new_byte: 
   index = Int(position) % file.size
   if new_byte is some(byte) { file[index] = byte } else { file.truncate(index) }
   parsed = scenario.parse(file.utf8_lossy()) catch _ { return }
-  expect report_lines(parsed).has("Link usage")
+  expect transcript_lines(parsed).has("Link usage")
 }
 
 const triangle = "switch A B C\nlink A B 2\nlink B C 1\nlink A C 1\nroute A to C via B C\n"
   + "route B to C via C\ntraffic A to C 2.5\ntraffic B to C 0.5\nseed 7\n"
 
 fn headings(script: Str) -> List<Text> {
-  report_lines(scenario.parse(triangle + script))
+  transcript_lines(scenario.parse(triangle + script))
     .filter(line => ["Call", "Release ", "Still up"].any(start => line.starts_with(start)))
     .map(line => line.trim_suffix(" from A to C"))
 }
@@ -634,7 +640,7 @@ test "a damaged file with traffic is refused or played to its end" (position: u1
   index = Int(position) % file.size
   if new_byte is some(byte) { file[index] = byte } else { file.truncate(index) }
   parsed = scenario.parse(file.utf8_lossy()) catch _ { return }
-  expect report_lines(parsed).has("Link usage")
+  expect transcript_lines(parsed).has("Link usage")
 }
 
 const readme: [u8] = embed "../README.md"
@@ -660,4 +666,13 @@ test "README.md's script for trying several sizes lets the link settle at each" 
   [script] = paragraphs.filter(text => text.contains("    resize") and text.contains("    run"))
     else panic("one block has both resizes and runs")
   expect_links_settle(scenario.parse(triangle + script))
+}
+
+test "a line is never more than one, and a table is whole lines with no blank one" {
+  script = "call x from A to C\nwatch 5\nresize A C 0\nrun 1\nclear\nrelease x"
+  play(scenario.parse(triangle + script), progress => match progress {
+    :line(line) => expect not line.has('\n')
+    :table(rows) => expect rows.ends_with("\n") and not rows.contains("\n\n")
+    :played(_) => {}
+  })
 }
