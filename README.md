@@ -170,12 +170,13 @@ that fill the tables. A call is either a typed one or a random one.
 - Offered is Full plus Cranked back plus Carried, and Peak is within Capacity.
 
 **Random traffic**
-- Each draw makes the new seed and takes the share that the three steps above give. A traffic line's
-  share attempts a call between that line's switches, with the next number. A call's share releases
-  that call. The calls that have shares are just the random ones that are up, oldest first.
+- Each turn of a run makes the new seed and takes the share that the three steps above give. A
+  traffic line's share attempts a call between that line's switches, with the next number. A call's
+  share releases that call. The calls that have shares are just the random ones that are up, oldest
+  first.
 - A run stops at its last attempt. The seed, the calls that are up and their paths are then the same
   whether or not it was watched, and whether or not it was split into shorter runs in a row.
-- Neither the draw nor `clear` releases a typed call, or changes its path.
+- Neither a run nor `clear` releases a typed call, or changes its path.
 - A `clear` that finishes leaves no random call up, counts those that were, and leaves the seed
   and the numbering alone.
 - When an attempt is counted for a run's report, it's added once, to its own traffic line, with its

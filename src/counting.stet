@@ -27,16 +27,16 @@ pub spec fn is_balanced(events: [Event]) -> Bool {
   }
 }
 
-// Each setup is answered, and is within its link's size.
-pub spec fn adds_up(trunks: Trunks, events: [Event]) -> Bool {
-  is_balanced(events) and every event in events {
+// No setup seizes a circuit beyond its link's size.
+pub spec fn is_within_sizes(trunks: Trunks, events: [Event]) -> Bool {
+  every event in events {
     if event is :setup(hop, seized) { seized <= size_of(trunks, hop.link) }
   }
 }
 
-pub proof fn finished_setup_adds_up(setting: Setting, events: [Event]) {
+pub proof fn setup_is_balanced_and_within_sizes(setting: Setting, events: [Event]) {
   require keeps_rules(setting, events), connected_path(events) == path_after(events)
-  claim adds_up(setting.trunks, events)
+  claim is_balanced(events) and is_within_sizes(setting.trunks, events)
 
   prove every link: Id<Link> {
     setups(events, link) == crankbacks(events, link) + connects(events, link)

@@ -1,4 +1,4 @@
-// The random calls that are up, oldest first. There can be 100,000, and the draw takes them from
+// The random calls that are up, oldest first. There can be 100,000, and a run takes them from
 // anywhere in the line. So they're kept in blocks, and a removal only moves the rest of its block.
 import ./scenario { RandomCall }
 

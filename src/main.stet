@@ -1,7 +1,8 @@
 // crankback FILE
 //
 // Exits with 1 for a mistake in the file, with 2 for a wrong command line or a file that can't be
-// read, and with 3 if the diagram couldn't be shown.
+// read, and with 3 if the diagram couldn't be shown. If its output goes to a pipe whose reader
+// stops early, the runtime ends it with 141 and no message.
 import cli
 import io
 import system

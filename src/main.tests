@@ -354,7 +354,7 @@ test "long runs have commas in their sentences, and clear leaves the links idle"
   expect_transcript(file, expected)
 }
 
-test "typed calls meet a loaded network, and outlast the draw and clear" with scenarios {
+test "typed calls meet a loaded network, and outlast runs and clear" with scenarios {
   file = """
     switch A B C
     link A B 2

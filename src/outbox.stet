@@ -38,6 +38,10 @@ pub inline fn Outbox.add(edit self, progress: Progress, send: fn([u8]) fails err
   if @unchecked_work < work_between_checks { return }
   @unchecked_work = 0
   if Clock.monotonic() - @flushed_at >= max_wait { @flush(send) }
+
+  // When the pager is quit, `user.any_pager` cancels this task, and nothing else cancels it or
+  // gives it a deadline. Yielding lets the pager's exit be noticed, and returns false after a
+  // cancel.
   if not tasks.yield_now() { fail error.other("the pager was quit") }
 }
 

@@ -498,7 +498,7 @@ test "splitting or watching a run changes nothing for any call" (seed: u32, piec
   watched = pieces.map(piece => "watch {piece.attempts}\n").join("")
   expect without_reports(start + watched) == without_reports(start + "watch {total}\n")
 
-  // Whatever was watched, the same calls are left on the same paths, with the same draws to come.
+  // Whatever was watched, the same calls are left on the same paths, with the same picks to come.
   mixed = pieces.map(piece => "{if piece.is_watched { "watch" } else { "run" }} {piece.attempts}\n")
   after_one_run = without_reports(start + "run {total}\nwatch 10")
   after_pieces = without_reports(start + mixed.join("") + "watch 10")

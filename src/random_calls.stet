@@ -1,6 +1,6 @@
-// The draw, which decides when random calls are attempted and released.
+// Decides when random calls are attempted and released, by picking one share at a time.
 import idmap { Id }
-import ./counting { adds_up }
+import ./counting { is_balanced, is_within_sizes }
 import ./lineup { Lineup, calls_in }
 import ./scenario { Call, RandomCall, Scenario, Seed }
 import ./signaling { is_release }
@@ -25,7 +25,7 @@ pub type RandomCalls {
       and every earlier in 0..later { calls_in(@up)[earlier].number < call.number }
   }
 
-// The draw's line of calls has just the random calls that hold circuits.
+// The lineup has just the random calls that hold circuits.
 pub spec fn is_in_step(random: RandomCalls, simulation: Simulation) -> Bool {
   every call: RandomCall {
     simulation.calls_up.has(:random(call)) == calls_in(random.up).has(call)
@@ -54,14 +54,15 @@ pub fn RandomCalls.new(scenario: Scenario) -> RandomCalls {
   RandomCalls { seed: scenario.seed else 1 }
 }
 
-// Draws once, and plays the attempt or the release that was drawn.
+// Picks a share, and plays the attempt or the release that it stands for.
 pub fn RandomCalls.step(edit self, scenario: Scenario, edit simulation: Simulation) -> Episode {
   proved require is_in_step(self, simulation)
   claim keeps_sizes((old simulation).trunks, simulation.trunks)
   claim is_in_step(self, simulation)
   claim keeps_typed_calls(old simulation, simulation)
   claim changes_only(result.call, old simulation, simulation)
-  claim adds_up(simulation.trunks, result.events) and fits(simulation.trunks, result.events)
+  claim is_balanced(result.events) and is_within_sizes(simulation.trunks, result.events)
+  claim fits(simulation.trunks, result.events)
   claim @seed == old @seed * 48_271 % 2_147_483_647
 
   spec share =
@@ -98,7 +99,7 @@ pub fn RandomCalls.step(edit self, scenario: Scenario, edit simulation: Simulati
   }
 
   @seed = @seed * multiplier % modulus
-  match draw(@seed, scenario.traffic, @up.size) {
+  match pick_owner(@seed, scenario.traffic, @up.size) {
     :demand(demand) => {
       @attempts += 1
       call = RandomCall { number: @attempts, demand }
@@ -142,7 +143,7 @@ pub fn RandomCalls.clear<E>(
 }
 
 // Returns the owner of the share that the seed picks.
-fn draw(seed: Seed, traffic: Traffic, calls_up: Size) -> Owner {
+fn pick_owner(seed: Seed, traffic: Traffic, calls_up: Size) -> Owner {
   spec picked = picked_share(seed, traffic, calls_up)
   claim match result {
     :demand(at) => picked < shares_of(traffic.demands) and has_share(traffic.demands, at, picked)

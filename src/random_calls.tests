@@ -27,5 +27,5 @@ test "the traffic lines' shares come first, and then 100 for each call" {
 
   // These are the lowest and the highest seed that pick this one of the 451 shares.
   seed = each(share * modulus / 451 + 1, ((share + 1) * modulus - 1) / 451)
-  expect draw(seed, traffic, 2) == owner
+  expect pick_owner(seed, traffic, 2) == owner
 }

@@ -3,7 +3,7 @@ import ./random_calls { RandomCalls, is_in_step }
 import ./scenario { Scenario }
 import ./simulation { Simulation }
 
-// All that the next draw, and what becomes of its call, can depend on.
+// All that the next pick, and what becomes of its call, can depend on.
 pub type State = (RandomCalls, Simulation)
 
 // The state just after the attempt of random call number `last`, or none if a step panics first.

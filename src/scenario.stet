@@ -32,7 +32,7 @@ pub type Scenario {
   unreleased: Map<Text, Id<Call>> = Map(),
 }
   claim every name, id in @unreleased { @calls.get(id) is some(call) and call.name == name }
-  // Only the draw and `clear` touch random calls.
+  // Only runs and `clear` touch random calls.
   claim every step in @script {
     if step is :action(:attempt(call) | :release(call)) { call is :typed(_) }
   }

@@ -1,6 +1,7 @@
-// Attempts and releases calls, one at a time. Typed and random calls go through the same code.
+// Attempts calls, releases them and resizes links, one at a time. Typed and random calls go through
+// the same code.
 import idmap { Id }
-import ./counting { adds_up }
+import ./counting { is_balanced, is_within_sizes }
 import ./mesh { Link, Mesh, Route, listed_routes }
 import ./paths { end_of, has_no_link_twice, is_linked, is_simple_path }
 import ./scenario { Action, Call, CallId, Resize, Scenario }
@@ -100,7 +101,8 @@ pub fn Simulation.new(scenario: Scenario) -> Simulation {
 pub fn Simulation.play(edit self, scenario: Scenario, action: Action) -> Episode {
   claim action is :attempt(call) | :release(call) and result.call == call
   claim changes_only(result.call, old self, self)
-  claim keeps_sizes(old @trunks, @trunks) and adds_up(@trunks, result.events)
+  claim keeps_sizes(old @trunks, @trunks)
+  claim is_balanced(result.events) and is_within_sizes(@trunks, result.events)
   claim fits(@trunks, result.events)
 
   // A call is routed between its own two switches, and holds the path that its events show.
@@ -141,7 +143,7 @@ fn Simulation.attempt(edit self, scenario: Scenario, call: CallId) -> Episode {
 
   Call { origin, destination, .. } = scenario.call(call)
   attempt = signaling.set_up(scenario.mesh, edit @trunks, origin, destination)
-  proof counting.finished_setup_adds_up(attempt.trace.setting, attempt.trace.events)
+  proof counting.setup_is_balanced_and_within_sizes(attempt.trace.setting, attempt.trace.events)
   holding = attempt.holding
     else return Episode { call, events: attempt.trace.events, outcome: :refused }
   @calls_up[call] = holding

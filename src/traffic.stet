@@ -53,7 +53,7 @@ pub fn Traffic.add(edit self, demand: Demand) {
   @share_ends.push(@total.units)
 }
 
-// The draw gives a share to each hundredth of an erlang.
+// Each hundredth of an erlang has a share.
 pub fn Traffic.shares(self) -> Int { @total.units }
 
 // Returns the position of the line that has this share, counting both from 0.
