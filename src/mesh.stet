@@ -17,7 +17,7 @@ pub type Switch { routes: Map<Id<Switch>, List<Route>> = Map() }
 pub type Mesh {
   pub readonly switches: NamedIdMap<Text, Switch> = NamedIdMap.new(),
   pub readonly links: IdMap<Link> = IdMap.new(),
-  neighbors: ManyToMany<Switch, Switch, Id<Link>> = ManyToMany.new(),
+  neighbors: ManyToMany<Switch, Switch, Id<Link>> = ManyToMany.new(),  // keyed by `in_order`
 }
   claim every a: Id<Switch> {
     every b: Id<Switch> {
@@ -76,8 +76,18 @@ pub fn Mesh.find_link(self, first: Str, second: Str) -> Id<Link> {
       and joins(@links, result, a, b)
   }
 
-  @neighbors.get(@find_switch(first), @find_switch(second))
+  @link_between(@find_switch(first), @find_switch(second))
     else fail MeshError.no_link(first, second)
+}
+
+fn Mesh.link_between(self, a: Id<Switch>, b: Id<Switch>) -> Id<Link>? {
+  (low, high) = in_order(a, b)
+  @neighbors.get(low, high)
+}
+
+// The same pair whichever way round it's given, so that a link is only filed once.
+fn in_order(a: Id<Switch>, b: Id<Switch>) -> (Id<Switch>, Id<Switch>) {
+  if a.number() < b.number() { (a, b) } else { (b, a) }
 }
 
 pub fn Mesh.add_switch(edit self, name: Str) {
@@ -88,11 +98,11 @@ pub fn Mesh.add_link(edit self, first: Str, second: Str, starting_size: LinkSize
   a = @find_switch(first)
   b = @find_switch(second)
   if a == b { fail MeshError.link_to_itself(first) }
-  if @neighbors.has(a, b) { fail MeshError.repeated_link(first, second) }
+  if @link_between(a, b) is not none { fail MeshError.repeated_link(first, second) }
 
   link = @links.add(Link { ends: (a, b), starting_size })
-  _ = @neighbors.add(a, b, link)
-  _ = @neighbors.add(b, a, link)
+  (low, high) = in_order(a, b)
+  _ = @neighbors.add(low, high, link)
 }
 
 // Lists the neighbors that the switch `from` tries, in order, for a call to the switch `to`.
@@ -105,7 +115,7 @@ pub fn Mesh.add_routes(edit self, from: Str, to: Str, choices: [Str]) {
   var routes = List<Route>(), listed = Set<Id<Switch>>()
   for choice in choices {
     next = @find_switch(choice)
-    link = @neighbors.get(at, next) else fail MeshError.no_link(from, choice)
+    link = @link_between(at, next) else fail MeshError.no_link(from, choice)
     if not listed.add(next) { fail MeshError.repeated_choice(choice) }
     routes.push(Route { next, link })
   }
