@@ -67,6 +67,10 @@ test "a mistake anywhere in the file is reported by its line, and nothing is dra
   (file, message) = each(
     (one_call + "call y from A to Q\n", "line 5: no switch named Q is listed above this line"),
     (
+      one_link(1) + "call ann from A to B\nrelease ann\n\n# again\nrelease ann\n",
+      "line 8: call ann hasn't been attempted, or is already released",
+    ),
+    (
       one_link(5) + "traffic A to B 3\ntraffic B to A 1.234\nrun 10\n",
       "line 5: expected from 0.01 to 100000 erlangs, as in 3 or 2.75, but found 1.234",
     ),
@@ -102,8 +106,11 @@ test "a file whose lines end with CR alone isn't taken for one long comment" wit
 
 test "a missing file or a wrong command line exits with 2" with scenarios {
   with_file("", () => {
-    expect run_command("x")
-      == CommandResult { exit_code: 2, stderr: "crankback: \"x\": no such file or folder\n" }
+    expect run_command("missing.txt") == CommandResult {
+      exit_code: 2,
+      stderr: "crankback: \"missing.txt\": no such file or folder\n",
+    }
+
     expect run_command("").exit_code == 2
   })
 }

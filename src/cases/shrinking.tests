@@ -142,3 +142,80 @@ test "a shrinking link takes a call again once it has a circuit to spare" with s
 
   expect_transcript(one_link(3) + script, expected)
 }
+
+test "a shrinking link is full to a run, and another resize replaces its size" with scenarios {
+  script = """
+    traffic A to B 900
+    call ann from A to B
+    call bob from A to B
+    run 4
+    resize A B 1
+    run 3
+    resize A B 3
+    release ann
+    clear
+    call cat from A to B
+    run 1
+    """
+
+  expected = """
+    Call ann from A to B
+               A      B
+    SETUP      |----->|  seizes A-B, 1 of 6 busy
+    CONNECT    |<=====|
+    Connected: A > B
+
+    Call bob from A to B
+               A      B
+    SETUP      |----->|  seizes A-B, 2 of 6 busy
+    CONNECT    |<=====|
+    Connected: A > B
+
+    Run of 4 calls
+    From  To  Erlangs  Attempts  Refused  Blocking  Crankbacks  Mean hops
+    A     B    900.00         4        0     0.00%           0       1.00
+    All        900.00         4        0     0.00%           0       1.00
+    Full links: A-B
+
+    Resized A-B to 1 circuit.
+    It still has 6 busy circuits, and shrinks as calls are released.
+
+    Run of 3 calls
+    From  To  Erlangs  Attempts  Refused  Blocking  Crankbacks  Mean hops
+    A     B    900.00         3        3   100.00%           0          -
+    All        900.00         3        3   100.00%           0          -
+    Full links: A-B
+
+    Resized A-B to 3 circuits.
+    It still has 6 busy circuits, and shrinks as calls are released.
+
+    Release ann from A to B
+               A      B
+    RELEASE    |~~~~~>|  frees A-B, 5 of 5 busy
+    Released.
+
+    Cleared 4 random calls.
+
+    Call cat from A to B
+               A      B
+    SETUP      |----->|  seizes A-B, 2 of 3 busy
+    CONNECT    |<=====|
+    Connected: A > B
+
+    Run of 1 call
+    From  To  Erlangs  Attempts  Refused  Blocking  Crankbacks  Mean hops
+    A     B    900.00         1        0     0.00%           0       1.00
+    All        900.00         1        0     0.00%           0       1.00
+    Full links: A-B
+
+    Link usage
+    Link  Capacity  Offered  Full  Cranked back  Carried  Peak  Busy at end
+    A-B          6       11     3             0        8     6            3
+
+    11 calls: 8 connected, 3 refused.
+    Still up: bob, cat, 1 random call
+
+    """
+
+  expect_transcript(one_link(6) + script, expected)
+}
