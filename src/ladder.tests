@@ -1,14 +1,12 @@
-import ./simulation { Simulation }
+import ./simulation { play_typed_calls }
 
 fn drawn(lines: [Str]) -> Text {
   parsed = scenario.parse(lines.join("\n"))
   ladder = Ladder.new(parsed.mesh)
-  var simulation = Simulation.new(parsed), output = List<Text>()
-  for step in parsed.script {
-    :action(action) = step else panic("these scripts only have calls and releases")
-    episode = simulation.play(parsed, action)
+  var output = List<Text>()
+  _ = play_typed_calls(parsed, (episode, simulation) => {
     ladder.draw(parsed.call(episode.call), episode, simulation.trunks, line => output.push(line))
-  }
+  })
 
   output.join("\n")
 }

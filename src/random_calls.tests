@@ -1,7 +1,7 @@
+import ./meshes { one_link }
 import ./scenario
 
-const two_ways =
-  "switch A B\nlink A B 9\nroute A to B via B\ntraffic A to B 2.5\ntraffic B to A 0.01\n"
+const two_ways = one_link(9) + "traffic A to B 2.5\ntraffic B to A 0.01\n"
 
 test "the seeds are those of the minimal standard generator, from 1 unless another is given" {
   parsed = scenario.parse(two_ways)

@@ -1,11 +1,25 @@
-// Plays a script on one link with one circuit. Returns each outcome, and the circuits then seized.
-fn outcomes(script: [Str]) -> List<Text> {
-  mesh = "switch A B\nlink A B 1\nroute A to B via B\nroute B to A via A\n"
-  parsed = scenario.parse(mesh + script.join("\n"))
-  var simulation = Simulation.new(parsed), lines = List<Text>()
+import ./meshes { one_link }
+
+const both_ways = one_link(1) + "route B to A via A\n"
+
+// Plays a script of calls and releases. `visit` gets each episode, and the simulation after it.
+pub fn play_typed_calls(parsed: Scenario, visit: fn(Episode, Simulation)) -> Simulation {
+  var simulation = Simulation.new(parsed)
   for step in parsed.script {
     :action(action) = step else panic("these scripts only have calls and releases")
-    outcome = match simulation.play(parsed, action).outcome {
+    episode = simulation.play(parsed, action)
+    visit(episode, simulation)
+  }
+
+  simulation
+}
+
+// Plays a script on one link with one circuit. Returns each outcome, and the circuits then seized.
+fn outcomes(script: [Str]) -> List<Text> {
+  parsed = scenario.parse(both_ways + script.join("\n"))
+  var lines = List<Text>()
+  _ = play_typed_calls(parsed, (episode, simulation) => {
+    outcome = match episode.outcome {
       :connected(_) => "connected"
       :refused => "refused"
       :released => "released"
@@ -13,7 +27,7 @@ fn outcomes(script: [Str]) -> List<Text> {
     }
 
     lines.push("{outcome} {simulation.trunks.seized(parsed.mesh.links.id_at(0))}")
-  }
+  })
 
   lines
 }
@@ -29,10 +43,7 @@ test "releasing a refused call doesn't free another call's circuit" {
 }
 
 test "a random call competes for the same circuits as a typed one" {
-  parsed = scenario.parse(
-    "switch A B\nlink A B 1\nroute A to B via B\nroute B to A via A\ntraffic B to A 1\ncall x from A to B"
-  )
-
+  parsed = scenario.parse(both_ways + "traffic B to A 1\ncall x from A to B")
   typed = CallId.typed(parsed.calls.id_at(0))
   random = CallId.random(scenario.RandomCall { number: 1000, demand: 0 })
   expect parsed.call(random).name == "#1000"

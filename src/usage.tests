@@ -1,13 +1,10 @@
 import ./scenario
+import ./simulation { play_typed_calls }
 
 fn usage_after(lines: [Str]) -> Text {
   parsed = scenario.parse(lines.join("\n"))
-  var simulation = Simulation.new(parsed), usage = Usage.new(parsed.mesh)
-  for step in parsed.script {
-    :action(action) = step else panic("these scripts only have calls and releases")
-    usage.add(simulation.play(parsed, action))
-  }
-
+  var usage = Usage.new(parsed.mesh)
+  simulation = play_typed_calls(parsed, (episode, _) => usage.add(episode))
   usage.table(simulation) + usage.totals()
 }
 
