@@ -4,15 +4,16 @@
 Each has a short opening, and then a tail that spends its time in one of the ways that a script can.
 """
 import os
-import pty
 import random
 import select
+import signal
 import subprocess
 import time
 from contextlib import contextmanager
 from pathlib import Path
 
-PROGRAM = os.environ["PROGRAM"]
+from helpers import on_terminal, one_link, running
+
 ABOUT_A_SECOND = 1.5
 
 rng = random.Random(1)
@@ -45,27 +46,6 @@ def scripts():
         yield name, mesh(size) + [traffic] + opening(), tail
 
 
-@contextmanager
-def running(lines, **options):
-    Path("in").write_text("\n".join(lines))
-    with subprocess.Popen([PROGRAM, "in"], stderr=subprocess.PIPE, **options) as command:
-        try:
-            yield command
-        finally:
-            command.kill()
-
-
-@contextmanager
-def on_terminal(lines, pager_command):
-    """Yields the command, and the end of the terminal from which its screen is read."""
-    controller, device = pty.openpty()
-    env = {**os.environ, "PAGER": pager_command, "TERM": "xterm"}
-    with running(lines, stdin=device, stdout=device, env=env) as command:
-        yield command, controller
-    os.close(device)
-    os.close(controller)
-
-
 def becomes_true(seconds, condition):
     deadline = time.monotonic() + seconds
     while not condition():
@@ -78,7 +58,7 @@ def becomes_true(seconds, condition):
 def check_quitting(name, lines, stand_in):
     """The command ends with the pager, quietly and with 0."""
     Path("quit").unlink(missing_ok=True)
-    with on_terminal(lines, f"{stand_in}; touch quit") as (command, _):
+    with on_terminal(lines, {"PAGER": f"{stand_in}; touch quit"}) as (command, _):
         assert becomes_true(30, Path("quit").exists), (name, stand_in)
         has_ended = becomes_true(ABOUT_A_SECOND, lambda: command.poll() is not None)
         assert has_ended, f"it went on with {name} after `{stand_in}` ended"
@@ -105,15 +85,30 @@ def check_arrival(name, start, tail, reader):
     assert arrived.startswith(ready), (name, reader.__name__, arrived)
 
 
+def check_reader_that_stops(lines):
+    """A reader that wants only the first report has it, and its leaving ends the command."""
+    with running(lines, stdout=subprocess.PIPE) as command:
+        deadline = time.monotonic() + 30
+        head = subprocess.run(
+            ["head", "-n", "12"], stdin=command.stdout, capture_output=True, timeout=30
+        )
+        command.stdout.close()
+        assert b"Run of 1,000,000 calls\n" in head.stdout, head
+        command.wait(deadline - time.monotonic())
+
+        # A shell shows this end as exit code 141.
+        assert (command.returncode, command.stderr.read()) == (-signal.SIGPIPE, b"")
+
+
 @contextmanager
 def pager(lines):
-    with on_terminal(lines, "cat") as (_, screen):
+    with on_terminal(lines, {"PAGER": "cat"}) as (_, screen):
         yield screen
 
 
 @contextmanager
 def terminal(lines):
-    with on_terminal(lines, "") as (_, screen):
+    with on_terminal(lines, {"PAGER": ""}) as (_, screen):
         yield screen
 
 
@@ -139,3 +134,9 @@ for reader in [pager, terminal, pipe, file]:
     for name, start, tail in scripts():
         check_arrival(name, start, tail, reader)
         check_arrival(name, start + ["run 30" if "slow" in name else "run 50000"], tail, reader)
+
+# A student tries a hundred sizes of one link, and stops reading near the start.
+loaded_link = one_link(20) + ["traffic A to B 16.6"]
+sweep = [line for size in range(1, 101) for line in (f"resize A B {size}", "run 1000000")]
+check_quitting("a sweep", loaded_link + ["watch 300"] + sweep, "head -n 1 > /dev/null; sleep 1")
+check_reader_that_stops(loaded_link + sweep)

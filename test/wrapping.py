@@ -1,18 +1,16 @@
 #!/usr/bin/env python3
 """Draws diagrams that are too wide for the screen, and does as their key says in the real less."""
 import os
-import pty
 import random
 import re
 import select
 import shutil
-import subprocess
 import sys
-import termios
 from contextlib import contextmanager
 from pathlib import Path
 
-PROGRAM = os.environ["PROGRAM"]
+from helpers import on_terminal
+
 RIGHT_ARROW = b"\x1bOC"
 
 # less ends a row with this mark, in reverse video, if it has cut the row off and not wrapped it.
@@ -25,15 +23,8 @@ if not shutil.which("less"):
 
 
 @contextmanager
-def paging(rows, settings):
+def paging(lines, rows, settings):
     """Yields a function that types keys, and returns what's then shown and whether less is open."""
-    controller, terminal = pty.openpty()
-    termios.tcsetwinsize(terminal, (rows, 80))
-    env = {"PATH": os.environ["PATH"], "TERM": "xterm", "LESSHISTFILE": "-", **settings}
-    command = subprocess.Popen(
-        [PROGRAM, "in"], stdin=terminal, stdout=terminal, stderr=terminal, env=env,
-        preexec_fn=lambda: os.login_tty(0),
-    )
 
     def press(keys):
         os.write(controller, keys)
@@ -46,13 +37,8 @@ def paging(rows, settings):
                 return shown, not has_ended
         raise AssertionError(f"less neither prompted nor exited: {shown!r}")
 
-    try:
+    with on_terminal(lines, settings, rows, shows_errors=True) as (command, controller):
         yield press
-    finally:
-        os.close(terminal)
-        os.close(controller)
-        command.kill()
-        command.wait()
 
 
 def check_scrolls_sideways(press, shown):
@@ -67,9 +53,8 @@ for _ in range(12):
     lines = [f"switch S{a}" for a in range(last + 1)]
     lines += [f"link S0 S{last} 9", f"route S0 to S{last} via S{last}"]
     lines += [f"call c{call} from S0 to S{last}" for call in range(rng.randrange(1, 8))]
-    Path("in").write_text("\n".join(lines))
 
-    with paging(rows, {}) as press:
+    with paging(lines, rows, {}) as press:
         shown, is_open = press(b"")
         key = shown.partition("Call c0")[0]
         ends_of_less.add(is_open)
@@ -80,7 +65,7 @@ for _ in range(12):
 
     cure = re.search(r"(\w+)='(.+)' in front", key)
     assert cure, "less has exited with its rows wrapped, and the key has no cure for that"
-    with paging(rows, {cure[1]: cure[2]}) as press:
+    with paging(lines, rows, {cure[1]: cure[2]}) as press:
         check_scrolls_sideways(press, press(b"")[0])
 
 assert ends_of_less == {True, False}, "some diagrams should fit on the screen, and some not"
