@@ -3,22 +3,7 @@
 
 It isn't in test/ because a development build takes minutes over this many switches.
 """
-import resource
-import subprocess
-import sys
-import tempfile
-
-
-def cpu_seconds(lines):
-    """Returns the processor time that the program takes, which other load hardly changes."""
-    with tempfile.NamedTemporaryFile("w") as file:
-        file.write("\n".join(lines))
-        file.flush()
-        before = resource.getrusage(resource.RUSAGE_CHILDREN)
-        subprocess.run([sys.argv[1], file.name], stdout=subprocess.DEVNULL, check=True)
-        after = resource.getrusage(resource.RUSAGE_CHILDREN)
-    return after.ru_utime + after.ru_stime - before.ru_utime - before.ru_stime
-
+from timing import cpu_seconds
 
 # The routes take about as long to read whether they're on one line or each has its own.
 spokes = [f"S{a}" for a in range(200_000)]
