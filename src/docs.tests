@@ -1,10 +1,11 @@
 // Checks what examples/ and README.md tell students against what the program does.
-import ./meshes { triangle_with_traffic }
 import ./player { transcript_lines }
 import ./scenario { Scenario }
 
 const five_cities: [u8] = embed "../examples/five-cities.txt"
 const alternate_routing: [u8] = embed "../examples/alternate-routing.txt"
+const first_call: [u8] = embed "../examples/first-call.txt"
+const traffic: [u8] = embed "../examples/traffic.txt"
 const examples = embed "../examples/"
 const readme: [u8] = embed "../README.md"
 
@@ -52,5 +53,18 @@ test "README.md's script for trying several sizes lets the link settle at each" 
   paragraphs = readme.utf8_lossy().split_text("\n\n").map(paragraph => "{paragraph}")
   [script] = paragraphs.filter(text => text.contains("    resize") and text.contains("    run"))
     else panic("one block has both resizes and runs")
-  expect_links_settle(scenario.parse(triangle_with_traffic + script))
+  mesh = traffic.utf8_lossy()
+  expect_links_settle(scenario.parse(mesh.cut_text("\nrun ").0 + "\n" + script))
+}
+
+// The lines as an indented block of README.md, with the blank lines around it.
+fn as_block(lines: [Text]) -> Text {
+  "\n\n{lines.map(line => if line.is_empty() { "" } else { "    {line}" }).join("\n")}\n\n"
+}
+
+test "README.md shows two complete files, each with the whole of its output" {
+  file = each(first_call, traffic).utf8_lossy()
+  page = readme.utf8_lossy()
+  expect page.contains(as_block(file.lines().map(line => "{line}")))
+  expect page.contains(as_block(transcript_lines(scenario.parse(file))))
 }
