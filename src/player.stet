@@ -76,10 +76,11 @@ fn Player.play_run<E>(edit self, run: Run, tell: fn(Progress) fails E) {
   proved require is_consistent(self)
   claim if succeeds { is_consistent(self) }
 
-  // A run resizes nothing.
+  // A run resizes nothing, and leaves the file's mesh and traffic as they were.
   claim if succeeds {
     keeps_sizes((old @simulation).trunks, @simulation.trunks)
       and identical(@usage.mesh, (old @usage).mesh)
+      and identical(@scenario, old @scenario)
   }
 
   // It stops at its last attempt, in a state that doesn't depend on whether it's watched.
